@@ -51,6 +51,8 @@ pub fn Rectangle.distance(self, spot: Point) -> F64 {
   beyond.max(Point.zero()).length() + min(max(beyond.x, beyond.y), 0.0)
 }
 
+pub fn Rectangle.contains(self, spot: Point) -> Bool { @distance(spot) <= 0.0 }
+
 // Returns the point of the rectangle that's nearest to `spot`.
 pub fn Rectangle.nearest(self, spot: Point) -> Point {
   half = point(@length, @width) * 0.5

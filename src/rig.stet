@@ -10,8 +10,9 @@ pub const degrees_per_notch = 5
 // The position of the steering wheel. Left is positive.
 pub type Notch = Int where -full_lock <= it <= full_lock
 
-// How far the truck rolls in one step, in meters.
-pub const step_length = 0.1
+// The truck rolls in steps.
+pub const steps_per_meter = 10
+pub const step_length = 1.0 / F64(steps_per_meter)
 
 pub table Gear | sign: F64 {
   forward      | 1.0
@@ -73,6 +74,24 @@ pub fn Rig.drawbar(self, trailer: TrailerCount) -> Rectangle {
   span(@axles[trailer], overhang(trailer).front, trailer_reach, drawbar_width)
 }
 
+// The solid pieces of a rig. These same rectangles are drawn and judged.
+pub type Part = body(Size) | drawbar(TrailerCount)
+
+pub fn Rig.parts(self) -> List<Part> {
+  claim every unit in 0..@axles.size { result[unit] == :body(unit) }
+  claim every trailer in 1..@axles.size { result[@axles.size + trailer - 1] == :drawbar(trailer) }
+
+  List.filled_by(@axles.size, unit => Part.body(unit))
+    + List.filled_by(@trailers(), index => Part.drawbar(index + 1))
+}
+
+pub fn Rig.outline(self, part: Part) -> Rectangle {
+  match part {
+    :body(unit) => @body(unit)
+    :drawbar(trailer) => @drawbar(trailer)
+  }
+}
+
 fn span(axle: Pose, from: F64, to: F64, across: F64) -> Rectangle {
   middle = Pose { at: axle.offset((from + to) / 2.0), facing: axle.facing }
   Rectangle { middle, length: to - from, width: across }
@@ -80,7 +99,7 @@ fn span(axle: Pose, from: F64, to: F64, across: F64) -> Rectangle {
 
 // Returns the rig one step later.
 pub fn Rig.rolled(self, gear: Gear, wheel: Notch) -> Rig {
-  var next = Rig { axles: @axles }
+  var next = Rig { axles: copy @axles }
   next.axles[0] = steered(@axles[0], gear.sign * step_length, wheel)
   for trailer in 1..@axles.size {
     next.axles[trailer] = towed(@axles[trailer], @hitch(trailer), next.hitch(trailer))

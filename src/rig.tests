@@ -1,3 +1,4 @@
+import ./fixtures { after }
 import ./geometry { point }
 
 type Steps = Int where 1 <= it <= 25
@@ -5,11 +6,6 @@ data Move { gear: Gear, wheel: Notch, steps: Steps }
 type Moves = List<Move> where it.size <= 8
 
 const origin = Pose { at: point(0.0, 0.0), facing: point(1.0, 0.0) }
-
-fn after(take rig: Rig, gear: Gear, wheel: Notch, steps: Int) -> Rig {
-  for _ in 0..steps { rig = rig.rolled(gear, wheel) }
-  rig
-}
 
 // The textbook equations for a chain of trailers, taken a millimeter at a time. Each unit passes a
 // speed and a rate of turn to the next. This shares nothing with the code that it checks.

@@ -1,0 +1,28 @@
+// A plain yard, and ways to put a rig in it, for the other tests.
+import ./depot { Depot, Leg, Obstacle }
+import ./geometry { Pose, direction, point }
+import ./rig { Gear, Notch, Rig, TrailerCount }
+
+pub fn pose(x: F64, y: F64, degrees: F64 = 0.0) -> Pose {
+  Pose { at: point(x, y), facing: direction(degrees.to_radians()) }
+}
+
+// The yard is 100 m by 50. The bay is 5 m wide and runs east from (5, 25), and the rig starts 20 m
+// straight out from the middle of it, with its tail at (26.5, 25).
+pub fn yard(trailers: TrailerCount, obstacles: List<Obstacle> = []) -> Depot {
+  size = point(100.0, 50.0)
+  Depot {
+    name: "Test Yard",
+    job: "Back in.",
+    trailers,
+    size,
+    bay: depot.bay(trailers, pose(5.0, 25.0), 5.0),
+    obstacles: obstacles + depot.fence(size),
+    way_out: [Leg { meters: 20, wheel: 0 }],
+  }
+}
+
+pub fn after(take rig: Rig, gear: Gear, wheel: Notch, steps: Int) -> Rig {
+  for _ in 0..steps { rig = rig.rolled(gear, wheel) }
+  rig
+}
