@@ -1,4 +1,5 @@
 // A plain yard, and ways to put a rig in it, for the other tests.
+import ./attempt { Attempt }
 import ./depot { Depot, Leg, Obstacle }
 import ./geometry { Pose, direction, point }
 import ./rig { Gear, Notch, Rig, TrailerCount }
@@ -25,4 +26,11 @@ pub fn yard(trailers: TrailerCount, obstacles: List<Obstacle> = []) -> Depot {
 pub fn after(take rig: Rig, gear: Gear, wheel: Notch, steps: Int) -> Rig {
   for _ in 0..steps { rig = rig.rolled(gear, wheel) }
   rig
+}
+
+pub fn drive(edit attempt: Attempt, gear: Gear, wheel: Notch, steps: Int) {
+  attempt.steer(-attempt.wheel)
+  attempt.steer(wheel)
+  attempt.shift(gear)
+  for _ in 0..steps { attempt.roll() }
 }

@@ -1,0 +1,92 @@
+// One try at a depot: the controls, and every moment that the rig has been through.
+import ./depot { Depot }
+import ./judge { Crash }
+import ./rig { Gear, Notch, Rig, full_lock }
+
+// The rig at one moment, and how the step before it was driven. The first moment has no gear.
+pub data Snapshot { rig: Rig, wheel: Notch, gear: Gear? }
+
+pub type History = List<Snapshot> where it.size >= 1
+
+pub type Status = driving | crashed(Crash) | parked
+
+pub type Attempt {
+  pub readonly depot: Depot,
+  pub readonly history: History,
+  pub readonly wheel: Notch = 0,
+  pub readonly gear: Gear? = none,  // This is none while the rig is stopped.
+  pub readonly takeovers: Size = 0,
+}
+  // A rig never drives on from a crash.
+  claim every moment in 0..@history.size - 1 { judge.is_unharmed(@history[moment].rig, @depot) }
+
+pub fn Attempt.new(take depot: Depot) -> Attempt {
+  history: History = [Snapshot { rig: depot.start(), wheel: 0, gear: none }]
+  Attempt { depot, history }
+}
+
+pub fn Attempt.now(self) -> Size { @history.size - 1 }
+
+pub fn Attempt.rig(self) -> read Rig { @history[@now()].rig }
+
+pub fn Attempt.status(self) -> Status {
+  claim (result is :crashed(_)) == not judge.is_unharmed(@rig(), @depot)
+  claim (result is :parked)
+    == (@gear is none
+      and judge.is_backed_in(@rig(), @depot.bay)
+      and every snapshot in @history { judge.is_unharmed(snapshot.rig, @depot) })
+
+  if judge.crash(@rig(), @depot) is some(crash) { return :crashed(crash) }
+  if @gear is none and judge.miss(@rig(), @depot.bay) is none { :parked } else { :driving }
+}
+
+// Turns the wheel, which stops at full lock. Left is positive.
+pub fn Attempt.steer(edit self, notches: Notch) {
+  @wheel = (@wheel + notches).clamp(-full_lock, full_lock)
+}
+
+// Starts the rig, or stops it if `gear` is none. An attempt that has ended stays as it is.
+pub fn Attempt.shift(edit self, gear: Gear?) {
+  if @status() is :driving { @gear = gear }
+}
+
+// Rolls one step, if the rig is in gear.
+pub fn Attempt.roll(edit self) {
+  claim if old @gear is some(gear) and judge.is_unharmed((old self).rig(), @depot) {
+    @history.size == (old @history).size + 1
+      and identical(@rig(), (old self).rig().rolled(gear, @wheel))
+  } else {
+    @history.size == (old @history).size
+  }
+
+  // What has happened is never rewritten.
+  claim identical(@history[..(old @history).size], (old @history)[..])
+
+  gear = @gear else return
+  if @status() is :crashed(_) { return }
+  @history.push(Snapshot { rig: @rig().rolled(gear, @wheel), wheel: @wheel, gear })
+}
+
+// Goes back to an earlier moment, with the rig stopped, and forgets what came after it.
+pub fn Attempt.take_over(edit self, moment: Size) {
+  require moment < @history.size
+
+  claim identical(@history[..], (old @history)[..moment + 1])
+  claim @wheel == (old @history)[moment].wheel and @gear is none
+  claim judge.is_unharmed(@rig(), @depot) or moment == (old self).now()
+
+  if moment < @now() { @takeovers += 1 }
+  @history.truncate(moment + 1)
+  @wheel = @history[moment].wheel
+  @gear = none
+}
+
+// Counts the times that the driver has pulled forward.
+pub fn Attempt.shunts(self) -> Size {
+  var count: Size = 0
+  for moment in 1..@history.size {
+    if @history[moment].gear == :forward and @history[moment - 1].gear != :forward { count += 1 }
+  }
+
+  count
+}
