@@ -61,7 +61,7 @@ pub fn Rectangle.nearest(self, spot: Point) -> Point {
 }
 
 // Returns half the length of the rectangle's shadow on a line in this direction.
-pub fn Rectangle.reach(self, along: Point) -> F64 {
+fn Rectangle.reach(self, along: Point) -> F64 {
   (@middle.facing.dot(along).abs() * @length + @middle.facing.cross(along).abs() * @width) / 2.0
 }
 
@@ -81,6 +81,17 @@ pub fn Shape.distance(self, spot: Point) -> F64 {
     :rectangle(rectangle) => rectangle.distance(spot)
     :disc(center, radius) => (spot - center).length() - radius
   }
+}
+
+// Returns the southwest and northeast corners of the smallest upright box around the shape.
+pub fn Shape.bounds(self) -> (Point, Point) {
+  (center, reach) = match self {
+    :rectangle(sides) =>
+      (sides.middle.at, point(sides.reach(point(1.0, 0.0)), sides.reach(point(0.0, 1.0))))
+    :disc(center, radius) => (center, point(radius, radius))
+  }
+
+  (center - reach, center + reach)
 }
 
 pub fn Rectangle.touches(self, shape: Shape) -> Bool {

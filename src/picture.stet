@@ -1,0 +1,120 @@
+// A view of the ground from above. Shapes are painted in meters, and come out as characters.
+import extra/tui { Color, Frame, Style }
+import ./geometry { Point, Shape, point }
+import ./glyphs { Mask, across, down, samples_per_cell }
+import ./paint { Paint, blend }
+
+// A cell is taken to be twice as tall as it's wide.
+pub data Camera { columns: Size, rows: Size, center: Point, meters_per_column: F64 }
+
+// Returns the closest view that has all of an area in it.
+pub fn Camera.framing(columns: Size, rows: Size, center: Point, size: Point) -> Camera {
+  meters_per_column = max(size.x / F64(max(columns, 1)), size.y / F64(2 * max(rows, 1)))
+  Camera { columns, rows, center, meters_per_column }
+}
+
+fn Camera.cell_size(self) -> Point { point(1.0, -2.0) * @meters_per_column }
+
+fn Camera.middle(self) -> Point { point(F64(@columns), F64(@rows)) * 0.5 }
+
+// Converts a place on the ground to columns and rows, with fractions.
+pub fn Camera.on_screen(self, spot: Point) -> Point {
+  (spot - @center).over(@cell_size()) + @middle()
+}
+
+pub fn Camera.on_ground(self, column: F64, row: F64) -> Point {
+  (point(column, row) - @middle()).times(@cell_size()) + @center
+}
+
+// Returns the column and row that show this place, or none if it's out of view.
+pub fn Camera.cell_at(self, spot: Point) -> (Size, Size)? {
+  place = @on_screen(spot)
+  if not (0.0 <= place.x < F64(@columns) and 0.0 <= place.y < F64(@rows)) { return none }
+  (try place.x.floor().to_int(0, @columns), try place.y.floor().to_int(0, @rows))
+}
+
+type Cell {
+  samples: [Paint; samples_per_cell] = [:dirt; samples_per_cell],
+  dots: u8 = 0,
+  dot_color: Color = :usual,
+}
+
+pub type Picture { pub readonly camera: Camera, cells: List<Cell> }
+
+pub fn Picture.new(camera: Camera) -> Picture {
+  Picture { camera, cells: List.filled(camera.columns * camera.rows, Cell {}) }
+}
+
+// Paints a shape, apart from a rim that's `inset` meters wide.
+pub fn Picture.fill(edit self, shape: Shape, paint: Paint, inset: F64 = 0.0) {
+  camera = @camera
+  (southwest, northeast) = shape.bounds()
+  (low, high) = (camera.on_screen(southwest), camera.on_screen(northeast))
+  to_corner = camera.cell_size().length() / 2.0
+  for row in index(high.y, camera.rows)..index(low.y + 1.0, camera.rows) {
+    for column in index(low.x, camera.columns)..index(high.x + 1.0, camera.columns) {
+      edit samples = @cells[row * camera.columns + column].samples
+      distance = shape.distance(camera.on_ground(F64(column) + 0.5, F64(row) + 0.5)) + inset
+      if distance < -to_corner {
+        samples = [paint; samples_per_cell]
+      } else if distance <= to_corner {
+        for sample in 0..samples_per_cell {
+          x = F64(column) + (F64(sample % across) + 0.5) / F64(across)
+          y = F64(row) + (F64(sample / across) + 0.5) / F64(down)
+          if shape.distance(camera.on_ground(x, y)) + inset <= 0.0 { samples[sample] = paint }
+        }
+      }
+    }
+  }
+}
+
+fn index(position: F64, count: Size) -> Int { position.floor().to_int_clamped(0, count) }
+
+// Leaves a small mark on the ground. It shows only in a cell that has no edge and nothing solid.
+pub fn Picture.dot(edit self, spot: Point, color: Color) {
+  (column, row) = @camera.cell_at(spot) else return
+  within = @camera.on_screen(spot) - point(F64(column), F64(row))
+  edit cell = @cells[row * @camera.columns + column]
+  cell.dots |= glyphs.dot(index(within.x * 2.0, 1), index(within.y * 4.0, 3))
+  cell.dot_color = color
+}
+
+pub fn Picture.draw(self, edit frame: Frame) {
+  for position, cell in @cells {
+    (char, style) = cell.look()
+    frame.put(position % @camera.columns, position / @camera.columns, "{char}", style)
+  }
+}
+
+// A character has two colors. The ink takes the cell's highest layer, or its highest paint if it's
+// all one layer, and the background is a blend of the rest.
+fn Cell.look(self) -> (Char, Style) {
+  top = @samples.max_by(paint => Int(paint)) else panic("a cell has samples")
+  color = top.rgb.color()
+  if @samples.all(paint => paint == top) {
+    // Solid things are inked, so that they still show on a terminal with no colors.
+    if top.layer is not :ground { return (' ', Style { color, reverse: true }) }
+    if @dots == 0 { return (' ', Style { background: color }) }
+    return (glyphs.braille(@dots), Style { color: @dot_color, background: color })
+  }
+
+  is_one_layer = @samples.all(paint => paint.layer == top.layer)
+  var mask: Mask = 0, ink = List<Paint>(), rest = List<Paint>()
+  for sample, paint in @samples {
+    if paint == top or (not is_one_layer and paint.layer == top.layer) {
+      mask |= 1 << sample
+      ink.push(paint)
+    } else {
+      rest.push(paint)
+    }
+  }
+
+  glyph = glyphs.nearest(mask)
+  style = Style {
+    color: blend(ink).color(),
+    background: blend(rest).color(),
+    reverse: glyph.is_inverted,
+  }
+
+  (glyph.char, style)
+}
