@@ -46,7 +46,7 @@ pub fn fence(size: Point) -> List<Obstacle> {
 const bay_slack = 1.5
 
 // Returns a bay for a rig. `back` is the middle of its closed end, and faces the way out.
-pub fn bay(trailers: TrailerCount, back: Pose, width: F64) -> Rectangle {
+pub fn bay_for(trailers: TrailerCount, back: Pose, width: F64) -> Rectangle {
   length = rig.length(trailers) + 2.0 * bay_slack
   Rectangle { middle: Pose { at: back.offset(length / 2.0), facing: back.facing }, length, width }
 }

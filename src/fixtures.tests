@@ -17,7 +17,7 @@ pub fn yard(trailers: TrailerCount, obstacles: List<Obstacle> = []) -> Depot {
     job: "Back in.",
     trailers,
     size,
-    bay: depot.bay(trailers, pose(5.0, 25.0), 5.0),
+    bay: depot.bay_for(trailers, pose(5.0, 25.0), 5.0),
     obstacles: obstacles + depot.fence(size),
     way_out: [Leg { meters: 20, wheel: 0 }],
   }

@@ -34,7 +34,7 @@ const blocks: List<(Char, Mask)> = [
 ]
 
 // If no block has this few samples wrong, as for a thin drawbar, Braille dots are used.
-const most_wrong_samples = 6
+const most_wrong_samples = 7
 
 pub fn nearest(ink: Mask) -> Glyph {
   if ink == 0 or ink == full { return Glyph { char: ' ', is_inverted: ink == full } }

@@ -37,6 +37,7 @@ type Cell {
   samples: [Paint; samples_per_cell] = [:dirt; samples_per_cell],
   dots: u8 = 0,
   dot_color: Color = :usual,
+  letter: (Char, Color)? = none,
 }
 
 pub type Picture { pub readonly camera: Camera, cells: List<Cell> }
@@ -79,6 +80,15 @@ pub fn Picture.dot(edit self, spot: Point, color: Color) {
   cell.dot_color = color
 }
 
+// Writes a name on whatever is painted here. It never covers an edge, or shows through a rig.
+pub fn Picture.label(edit self, spot: Point, name: Str, color: Color) {
+  for position, char in name.char_list() {
+    shift = (F64(position) - F64(name.char_count() - 1) / 2.0) * @camera.meters_per_column
+    (column, row) = @camera.cell_at(spot + point(shift, 0.0)) else continue
+    @cells[row * @camera.columns + column].letter = (char, color)
+  }
+}
+
 pub fn Picture.draw(self, edit frame: Frame) {
   for position, cell in @cells {
     (char, style) = cell.look()
@@ -92,10 +102,17 @@ fn Cell.look(self) -> (Char, Style) {
   top = @samples.max_by(paint => Int(paint)) else panic("a cell has samples")
   color = top.rgb.color()
   if @samples.all(paint => paint == top) {
+    (char, pen): (Char, Color) = if top.layer is not :rig and @letter is some(letter) {
+      letter
+    } else if top.layer is :ground and @dots != 0 {
+      (glyphs.braille(@dots), @dot_color)
+    } else {
+      (' ', :usual)
+    }
+
     // Solid things are inked, so that they still show on a terminal with no colors.
-    if top.layer is not :ground { return (' ', Style { color, reverse: true }) }
-    if @dots == 0 { return (' ', Style { background: color }) }
-    return (glyphs.braille(@dots), Style { color: @dot_color, background: color })
+    if top.layer is :ground { return (char, Style { color: pen, background: color }) }
+    return (char, Style { color, background: pen, reverse: true })
   }
 
   is_one_layer = @samples.all(paint => paint.layer == top.layer)

@@ -14,6 +14,8 @@ pub type Notch = Int where -full_lock <= it <= full_lock
 pub const steps_per_meter = 10
 pub const step_length = 1.0 / F64(steps_per_meter)
 
+pub fn meters(steps: Size) -> Text { "{(F64(steps) * step_length).to_fixed(1)} m" }
+
 pub table Gear | sign: F64 {
   forward      | 1.0
   backward     | -1.0

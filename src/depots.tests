@@ -1,0 +1,29 @@
+import ./attempt { Attempt }
+import ./fixtures
+import ./judge
+
+test "every depot is parked by backing along its way out" {
+  depot = all[each(0..all.size)]
+  var attempt = Attempt.new(depot)
+  expect attempt.status() is :driving
+  for leg in reverse depot.way_out {
+    fixtures.drive(edit attempt, :backward, leg.wheel, leg.meters * 10)
+  }
+
+  attempt.shift(none)
+  expect attempt.status() is :parked
+}
+
+test "no depot is won by backing up with the wheel left alone" {
+  var attempt = Attempt.new(all[each(0..all.size)])
+  attempt.shift(:backward)
+  while attempt.status() is :driving {
+    expect judge.miss(attempt.rig(), attempt.depot.bay) is not none
+    attempt.roll()
+  }
+}
+
+test "nothing stands in a bay" {
+  depot = all[each(0..all.size)]
+  expect depot.obstacles.all(obstacle => not depot.bay.touches(obstacle.shape))
+}

@@ -1,0 +1,70 @@
+// Paints a depot and a rig. Whatever is solid is painted from the shape that the judge uses, and
+// decoration stays inside that shape.
+import ./depot { Depot, Obstacle }
+import ./geometry { Pose, Rectangle, Shape, point }
+import ./paint { Paint, unit_paint }
+import ./picture { Camera, Picture }
+import ./rig { Rig }
+
+// The width of a fence or a rail, and of a tank's wall.
+const rim = 0.6
+
+// Returns a view of the whole yard and its fence.
+pub fn overview(depot: Depot, columns: Size, rows: Size) -> Camera {
+  Camera.framing(columns, rows, depot.size * 0.5, depot.size + point(2.0, 2.0) * rim)
+}
+
+pub fn paint_depot(edit picture: Picture, depot: Depot) {
+  picture.fill(:rectangle(depot.bay), :bay)
+  picture.label(depot.bay.middle.at, "BAY", Paint.truck.rgb.color())
+
+  // The sides of the fence overlap, so the scrub goes on after all four of them.
+  fence = depot.obstacles.filter(obstacle => obstacle.kind is :fence)
+  for side in fence { picture.fill(side.shape, :timber) }
+  for side in fence { picture.fill(side.shape, :scrub, inset: rim) }
+  for obstacle in depot.obstacles { paint_obstacle(edit picture, obstacle) }
+}
+
+fn paint_obstacle(edit picture: Picture, obstacle: Obstacle) {
+  shape = obstacle.shape
+  (edge, inside, name): (Paint, Paint, Str) = match obstacle.kind {
+    :fence => return
+    :shed => (:dark_iron, :iron, "SHED")
+    :dock => (:timber, :timber, "")
+    :fuel_tank => (:iron, :fuel_red, "FUEL")
+    :water_tank => (:iron, :water, "WATER")
+    :cattle_pen => (:timber, :mud, "")
+    :hay => (:timber, :straw, "HAY")
+    :ute => (:water, :water, "ute")
+    :tree => (:leaves, :leaves, "gum")
+    :rock => (:stone, :stone, "")
+  }
+
+  picture.fill(shape, edge)
+  picture.fill(shape, inside, inset: rim)
+  (southwest, northeast) = shape.bounds()
+  picture.label(southwest.mix(northeast, 0.5), name, :rgb(16, 16, 16))
+  if obstacle.kind is :cattle_pen and shape is :rectangle(pen) { paint_cattle(edit picture, pen) }
+}
+
+// Scatters a herd over the pen by steps that don't repeat, so that it looks the same each time.
+fn paint_cattle(edit picture: Picture, pen: Rectangle) {
+  for cow in 0..(pen.length * pen.width / 30.0).to_int_clamped(1) {
+    ahead = ((F64(cow) * 0.7549 + 0.5).floor_mod(1.0) - 0.5) * (pen.length - 5.0)
+    left = ((F64(cow) * 0.5698 + 0.5).floor_mod(1.0) - 0.5) * (pen.width - 5.0)
+    middle = Pose { ..pen.middle, at: pen.middle.offset(ahead, left) }.turned(F64(cow) * 2.4)
+    picture.fill(:rectangle(Rectangle { middle, length: 1.8, width: 0.9 }), :cow)
+    picture.fill(:disc(middle.offset(1.1), 0.4), :stone)
+  }
+}
+
+pub fn paint_rig(edit picture: Picture, rig: Rig) {
+  for part in rig.parts() {
+    paint: Paint = if part is :body(unit) { unit_paint(unit) } else { :drawbar }
+    picture.fill(:rectangle(rig.outline(part)), paint)
+  }
+
+  truck = rig.body(0)
+  middle = Pose { ..truck.middle, at: truck.middle.offset(1.0) }
+  picture.fill(:rectangle(Rectangle { middle, length: 0.9, width: truck.width }), :windscreen)
+}
