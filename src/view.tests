@@ -59,3 +59,22 @@ test "any size of terminal can be drawn on" {
   game.wait(1)
   expect game.app.attempt.now() == 1
 }
+
+// Returns the column and row of the map at which this mark is drawn.
+fn Game.find_mark(edit self, mark: Char) -> (Size, Size)? {
+  lines = @frame().text().lines().map(line => line.char_list())
+  for row, line in lines[1..20] {
+    if line.find(mark) is some(column) { return (column, row) }
+  }
+
+  none
+}
+
+test "a jackknife is announced, and its hitch is marked on the map" {
+  var game = Game.new()
+  game.press("aaaaaaaa{down}")
+  game.wait(100)
+  expect game.shows("JACKKNIFE at hitch 1!") and game.shows("Hitch 1 77°R")
+  camera = scene.overview(game.app.attempt.depot, 80, 19)
+  expect game.find_mark('X') == camera.cell_at(game.app.attempt.rig().hitch(1))
+}

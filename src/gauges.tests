@@ -1,0 +1,21 @@
+import ./fixtures { after, pose }
+
+fn drawn(current: Rig, wheel: Notch) -> Text {
+  var frame = Frame.new((80, rows))
+  draw(edit frame, current, wheel)
+  frame.text()
+}
+
+test "there's a gauge for every hitch, and each leans the way its trailer has swung" {
+  bent = after(Rig.straight(3, pose(0.0, 0.0)), :backward, 2, 70)
+  expect drawn(bent, 2).lines() == [
+    "    Wheel 10°L         Hitch 1 36°R        Hitch 2 30°L        Hitch 3 18°R",
+    " ├─────●━┿───────┤   ├───────┿━━━●─○─┤   ├─○──●━━┿───────┤   ├───────┿━●─○───┤",
+  ]
+}
+
+test reading {
+  74.99 => "74°L"
+  -75.0 => "75°R"
+  -0.4  => " 0° "
+}

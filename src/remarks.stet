@@ -1,0 +1,95 @@
+// Puts the judge's verdict into words, with the place on the map that they're about.
+import ./attempt { Status }
+import ./depot { Depot }
+import ./geometry { Corner, Point }
+import ./judge { Contact }
+import ./rig { Part, Rig }
+
+pub type Tone = plain | warning | bad | good
+
+pub data Remark { text: Text, tone: Tone, spot: Point? = none }
+
+// A gap under this many meters gets a warning.
+const close_call = 1.0
+
+// Returns what the driver most needs to know, if anything.
+pub fn about(status: Status, rig: Rig, depot: Depot, is_stopped: Bool) -> Remark? {
+  match status {
+    :parked => Remark { text: "PARKED!", tone: :good }
+    :crashed(crash) => {
+      spot = crash.spot(rig, depot)
+      text = match crash {
+        :jackknife(trailer) => "JACKKNIFE at hitch {trailer}!"
+        :scrape(contact) => {
+          "SCRAPE! {place_name(rig, contact.part, spot)} hit {obstacle_name(depot, contact)}."
+        }
+      }
+
+      Remark { text, tone: :bad, spot }
+    }
+    :driving => {
+      if is_stopped and about_parking(rig, depot) is some(remark) { return remark }
+      about_clearance(rig, depot)
+    }
+  }
+}
+
+// Says why a rig that has stopped with its middle over the bay isn't parked.
+fn about_parking(rig: Rig, depot: Depot) -> Remark? {
+  if not depot.bay.contains(rig.axles[0].at.mix(rig.axles[rig.trailers()].at, 0.5)) { return none }
+  match try judge.miss(rig, depot.bay) {
+    :nose_first => Remark { text: "Not parked: the rig has to be backed in.", tone: :warning }
+    :sticks_out(unit, corner) => Remark {
+      text: "{unit_name(unit)}'s {corner.title} is outside the bay.",
+      tone: :warning,
+      spot: rig.body(unit).corner(corner),
+    }
+  }
+}
+
+fn about_clearance(rig: Rig, depot: Depot) -> Remark? {
+  var nearest: Remark? = none, smallest_gap = close_call
+  for part in rig.parts() {
+    for obstacle, thing in depot.obstacles {
+      contact = Contact { part, obstacle }
+      spot = contact.spot(rig, depot)
+      gap = thing.shape.distance(spot)
+      if gap < smallest_gap {
+        text = "{place_name(rig, part, spot)} is {gap.to_fixed(2)} m from {thing.kind.title}."
+        (nearest, smallest_gap) = (Remark { text, tone: :warning, spot }, gap)
+      }
+    }
+  }
+
+  nearest
+}
+
+fn obstacle_name(depot: Depot, contact: Contact) -> Str {
+  depot.obstacles[contact.obstacle].kind.title
+}
+
+fn unit_name(unit: Size) -> Text {
+  if unit == 0 { "The truck" } else { "Trailer {unit}" }
+}
+
+// Names the corner or the side of a part that `spot` is on.
+fn place_name(rig: Rig, part: Part, spot: Point) -> Text {
+  unit = match part {
+    :drawbar(trailer) => return "{unit_name(trailer)}'s drawbar"
+    :body(unit) => unit
+  }
+
+  body = rig.body(unit)
+  if Corner.all.first_where(corner => (body.corner(corner) - spot).length() < 0.3) is some(corner) {
+    return "{unit_name(unit)}'s {corner.title}"
+  }
+
+  local = body.middle.local(spot)
+  side = if body.length / 2.0 - local.x.abs() < body.width / 2.0 - local.y.abs() {
+    if local.x > 0.0 { "front" } else { "tail" }
+  } else {
+    if local.y > 0.0 { "left side" } else { "right side" }
+  }
+
+  "{unit_name(unit)}'s {side}"
+}

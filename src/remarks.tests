@@ -1,0 +1,39 @@
+import ./depot { block, round }
+import ./fixtures { pose, yard }
+import ./geometry { point }
+
+fn said(tail: geometry.Pose, obstacles: List<depot.Obstacle>, is_stopped: Bool = true) -> Text {
+  (current, place) = (Rig.straight(2, tail), yard(2, obstacles))
+  status: Status = if judge.crash(current, place) is some(crash) {
+    :crashed(crash)
+  } else {
+    :driving
+  }
+
+  about(status, current, place, is_stopped)?.text else ""
+}
+
+test "a scrape names the corner or the side, and what it hit" {
+  expect said(pose(40.0, 25.0, 10.0), [block(:shed, 30.0, 0.0, 39.8, 40.0)])
+    == "SCRAPE! Trailer 2's rear left corner hit the shed."
+  expect said(pose(40.0, 25.0), [round(:tree, 50.0, 22.8, 1.0)])
+    == "SCRAPE! Trailer 1's right side hit the gum tree."
+  expect said(pose(40.0, 25.0), [round(:fuel_tank, 38.1, 25.0, 2.0)])
+    == "SCRAPE! Trailer 2's tail hit the fuel tank."
+  expect said(pose(40.0, 25.0), [round(:rock, 62.2, 25.0, 1.0)])
+    == "SCRAPE! The truck's front hit the rocks."
+}
+
+test "the narrowest gap under a meter gets a warning" {
+  trees = [round(:tree, 50.0, 22.0, 1.0), round(:rock, 58.0, 27.5, 1.0)]
+  expect said(pose(40.0, 25.0), trees) == "The truck's left side is 0.25 m from the rocks."
+  expect said(pose(40.0, 25.0), [round(:tree, 50.0, 21.5, 1.0)]) == ""
+}
+
+test "a rig that stops partly in the bay is told what's wrong" {
+  expect said(pose(9.0, 25.0), []) == "The truck's front left corner is outside the bay."
+  expect said(pose(9.0, 25.0), [], is_stopped: false) == ""
+  expect said(pose(28.0, 25.0, 180.0), []) == "Not parked: the rig has to be backed in."
+  remark = about(:driving, Rig.straight(2, pose(4.0, 25.0)), yard(2), true)
+  expect remark?.spot == point(4.0, 23.75)
+}
