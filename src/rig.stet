@@ -22,6 +22,7 @@ pub table Gear | sign: F64 {
 }
 
 pub const width = 2.5
+const track = 2.0
 const wheelbase = 3.8
 const drawbar_width = 0.5
 
@@ -70,6 +71,11 @@ pub fn Rig.hitch_degrees(self, trailer: TrailerCount) -> F64 {
 pub fn Rig.body(self, unit: Size) -> Rectangle {
   Overhang { front, rear } = overhang(unit)
   span(@axles[unit], -rear, front, width)
+}
+
+// Returns where the left and right tires of a unit's rear axle touch the ground.
+pub fn Rig.tires(self, unit: Size) -> [Point; 2] {
+  [@axles[unit].offset(0.0, track / 2.0), @axles[unit].offset(0.0, -track / 2.0)]
 }
 
 pub fn Rig.drawbar(self, trailer: TrailerCount) -> Rectangle {

@@ -1,8 +1,9 @@
 // Paints a depot and a rig. Whatever is solid is painted from the shape that the judge uses, and
 // decoration stays inside that shape.
+import ./attempt { History }
 import ./depot { Depot, Obstacle }
 import ./geometry { Pose, Rectangle, Shape, point }
-import ./paint { Paint, unit_paint }
+import ./paint { Paint, blend, unit_paint }
 import ./picture { Camera, Picture }
 import ./rig { Rig }
 
@@ -55,6 +56,20 @@ fn paint_cattle(edit picture: Picture, pen: Rectangle) {
     middle = Pose { ..pen.middle, at: pen.middle.offset(ahead, left) }.turned(F64(cow) * 2.4)
     picture.fill(:rectangle(Rectangle { middle, length: 1.8, width: 0.9 }), :cow)
     picture.fill(:disc(middle.offset(1.1), 0.4), :stone)
+  }
+}
+
+// Lays the tracks of the whole history. Those up to `bright_until` are in their unit's color, and
+// the rest are faded into the dirt. The last trailer's go on top, since it leads the way in.
+pub fn paint_tracks(edit picture: Picture, history: History, bright_until: Size) {
+  for (snapshots, is_faded) in [(history[bright_until..], true), (history[..bright_until], false)] {
+    for unit in 0..history[0].rig.axles.size {
+      paint = unit_paint(unit)
+      color = (if is_faded { blend([paint, :dirt]) } else { paint.rgb }).color()
+      for snapshot in snapshots {
+        for tire in snapshot.rig.tires(unit) { picture.dot(tire, color) }
+      }
+    }
   }
 }
 

@@ -1,13 +1,11 @@
-// What the screen shows, and what each key does.
+// What each key does. The view runs again after every key or timer, so the state changes only
+// inside a handler.
 import extra/term_ui as ui
-import extra/tui { Frame, Key, Style }
+import extra/tui { Key }
 import ./app { App }
 import ./attempt { Attempt }
-import ./gauges
-import ./remarks { Remark, Tone }
-import ./picture { Picture }
-import ./rig { Gear }
-import ./scene
+import ./rig { Gear, steps_per_meter }
+import ./screen
 
 // The rig creeps backward at 1 m/s, and pulls forward at 2.5 m/s.
 table step_time(gear: Gear) -> Duration {
@@ -15,29 +13,27 @@ table step_time(gear: Gear) -> Duration {
   :forward  => 40ms
 }
 
-// This runs again after every key or timer, so the state changes only inside a handler.
+const replay_step_time = 25ms
+
 pub fn show(edit app: App) {
-  drive(edit app.attempt)
   if is_pressed('q') { ui.quit() }
-
-  attempt = app.attempt
-  remark = remarks.about(attempt.status(), attempt.rig(), attempt.depot, attempt.gear is none)
-    else Remark { text: attempt.depot.job, tone: :plain }
-  ui.label(" {attempt.depot.name}   {rig.meters(attempt.now())}")
-  ui.canvas((edit frame) => draw_map(edit frame, attempt, remark))
-  ui.canvas(height: :fixed(gauges.rows), (edit frame) => {
-    gauges.draw(edit frame, attempt.rig(), attempt.wheel)
-  })
-
-  ui.label(" {remark.text}", style: tone_style(remark.tone))
-  ui.label(" ←→ steer  C center  ↓ back  ↑ forward  Space stop  Q quit")
+  keys = if app.replay is none { play(edit app) } else { review(edit app) }
+  screen.draw(app, keys)
 }
 
-// A letter works in either case, and may stand in for an arrow.
-fn is_pressed(letter: Char, arrow: Key? = none) -> Bool {
+// A letter works in either case, and may stand in for another key.
+fn is_pressed(letter: Char, other: Key? = none) -> Bool {
   ui.is_pressed(:char(letter))
     or ui.is_pressed(:char(letter.upper_ascii()))
-    or (arrow is some(key) and ui.is_pressed(key))
+    or (other is some(key) and ui.is_pressed(key))
+}
+
+// Handles the keys of an attempt, and returns the line that lists them.
+fn play(edit app: App) -> Text {
+  if is_pressed('r') { app.open_replay() }
+  if app.attempt.status() is not :driving { return "R replay and take over  Q quit" }
+  drive(edit app.attempt)
+  "←→ steer  C center  ↓ back  ↑ forward  Space stop  R replay  Q quit"
 }
 
 fn drive(edit attempt: Attempt) {
@@ -50,19 +46,26 @@ fn drive(edit attempt: Attempt) {
   if attempt.gear is some(gear) and ui.every("roll", step_time(gear)) { attempt.roll() }
 }
 
-fn draw_map(edit frame: Frame, attempt: Attempt, remark: Remark) {
-  var picture = Picture.new(scene.overview(attempt.depot, frame.columns, frame.rows))
-  scene.paint_depot(edit picture, attempt.depot)
-  scene.paint_rig(edit picture, attempt.rig())
-  picture.draw(edit frame)
-  if remark.spot is some(spot) and picture.camera.cell_at(spot) is some((column, row)) {
-    frame.put(column, row, if remark.tone is :bad { "X" } else { "!" }, tone_style(remark.tone))
+// Handles the keys of a replay, and returns the line that lists them.
+fn review(edit app: App) -> Text {
+  began = app.fold_began()
+  if edit app.replay is some(replay) {
+    history = app.attempt.history
+    if is_pressed('a', :left) { replay.wind(-steps_per_meter, history) }
+    if is_pressed('d', :right) { replay.wind(steps_per_meter, history) }
+    if is_pressed('s', :down) { replay.wind(-1, history) }
+    if is_pressed('w', :up) { replay.wind(1, history) }
+    if ui.is_pressed(:home) { replay.wind(-history.size, history) }
+    if ui.is_pressed(:end) { replay.wind(history.size, history) }
+    if began is some(moment) and is_pressed('j') { replay.wind(moment - replay.moment, history) }
+    if ui.is_pressed(:char(' ')) { replay.toggle(history) }
+    if replay.is_playing and ui.every("play", replay_step_time) { replay.advance(history) }
   }
-}
 
-table tone_style(tone: Tone) -> Style {
-  :plain   => Style {}
-  :warning => Style { color: :rgb(0, 0, 0), background: :rgb(255, 160, 0), bold: true }
-  :bad     => Style { color: :rgb(255, 255, 255), background: :rgb(224, 0, 0), bold: true }
-  :good    => Style { color: :rgb(0, 0, 0), background: :rgb(96, 216, 96), bold: true }
+  if ui.is_pressed(:enter) { app.take_over() }
+  if is_pressed('r', :escape) { app.close_replay() }
+
+  jump = if began is none { "" } else { "J jackknife  " }
+  enter = if app.can_take_over() { "Enter take over  " } else { "" }
+  "←→ wind  ↓↑ inch  Space play  {jump}{enter}Esc back"
 }

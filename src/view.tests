@@ -1,4 +1,6 @@
 // A Session runs the view with no terminal.
+import extra/tui { Frame }
+import ./scene
 
 const left = "\x1b[D"
 const right = "\x1b[C"
@@ -71,10 +73,60 @@ fn Game.find_mark(edit self, mark: Char) -> (Size, Size)? {
 }
 
 test "a jackknife is announced, and its hitch is marked on the map" {
-  var game = Game.new()
-  game.press("aaaaaaaa{down}")
-  game.wait(100)
+  var game = jackknifed()
   expect game.shows("JACKKNIFE at hitch 1!") and game.shows("Hitch 1 77°R")
   camera = scene.overview(game.app.attempt.depot, 80, 19)
   expect game.find_mark('X') == camera.cell_at(game.app.attempt.rig().hitch(1))
+}
+
+fn jackknifed() -> Game {
+  var game = Game.new()
+  game.press("aaaaaaaa{down}")
+  game.wait(100)
+  game
+}
+
+test "J finds where the jackknife began, and Enter takes over from there" {
+  var game = Game.new()
+  game.press("dd{down}")
+  game.wait(20)
+  game.press("caaaaaaaa")
+  game.wait(100)
+  history = game.app.attempt.history
+  game.press("r\r")
+  expect game.shows("REPLAY") and not game.shows("take over")
+  game.press("j")
+  expect game.shows("The jackknife began here") and game.find_mark('X') is none
+  moment = game.app.moment()
+  camera = scene.overview(game.app.attempt.depot, 80, 19)
+  expect game.find_mark('◆') == camera.cell_at(history[moment].rig.hitch(1))
+
+  game.press("\r")
+  expect game.shows("STOPPED") and game.shows("Wheel 40°L")
+  expect game.app.attempt.history[..] == history[..moment + 1]
+}
+
+test "the replay winds, inches and plays, and leaves the attempt as it was" {
+  var game = jackknifed()
+  before = game.frame().text()
+  game.press("r{left}{left}{down}{down}{up}{right}")
+  expect game.shows("REPLAY 2.8 m")
+  game.press("\x1b[H{left} ")
+  game.wait(7)
+  expect game.shows("REPLAY 0.7 m")
+  game.press("\x1b[F{right}")
+  expect game.shows("REPLAY 3.9 m") and game.shows("JACKKNIFE")
+  game.press("\x1b")
+  expect game.frame().text() == before
+}
+
+test "the rig doesn't roll during a replay, or after it" {
+  var game = Game.new()
+  game.press(down)
+  game.wait(3)
+  game.press("r")
+  game.wait(3)
+  game.press("r")
+  game.wait(3)
+  expect game.app.attempt.now() == 3
 }

@@ -1,0 +1,127 @@
+// What the screen shows: a heading, the map, the gauges, a remark and the keys.
+import extra/term_ui as ui
+import extra/tui { Frame, Style }
+import ./app { App }
+import ./gauges
+import ./geometry { Point }
+import ./picture { Camera, Picture }
+import ./remarks { Remark, Tone }
+import ./rig { meters }
+import ./scene
+
+table tone_style(tone: Tone) -> Style {
+  :plain   => Style {}
+  :warning => Style { color: :rgb(0, 0, 0), background: :rgb(255, 160, 0), bold: true }
+  :bad     => Style { color: :rgb(255, 255, 255), background: :rgb(224, 0, 0), bold: true }
+  :good    => Style { color: :rgb(0, 0, 0), background: :rgb(96, 216, 96), bold: true }
+}
+
+const fold_mark = "◆"
+
+pub fn draw(app: App, keys: Str) {
+  shown = app.attempt.history[app.moment()]
+  remark = current_remark(app)
+  ui.canvas(height: :fixed(1), (edit frame) => {
+    if app.replay is none { draw_heading(edit frame, app) } else { draw_timeline(edit frame, app) }
+  })
+
+  ui.canvas((edit frame) => draw_map(edit frame, app, remark))
+  ui.canvas(height: :fixed(gauges.rows), (edit frame) => {
+    gauges.draw(
+      edit frame,
+      shown.rig,
+      if app.replay is none { app.attempt.wheel } else { shown.wheel },
+    )
+  })
+
+  ui.label(" {remark.text}", style: tone_style(remark.tone))
+  ui.label(" {keys}", style: Style { dim: true })
+}
+
+fn current_remark(app: App) -> Remark {
+  attempt = app.attempt
+  if app.moment() < attempt.now() {
+    if app.fold_began() == app.moment() {
+      return Remark { text: "{fold_mark} The jackknife began here.", tone: :warning }
+    }
+
+    return remarks.about(:driving, attempt.history[app.moment()].rig, attempt.depot, false)
+      else Remark { text: "Wind to any moment, and take over from there.", tone: :plain }
+  }
+
+  remarks.about(attempt.status(), attempt.rig(), attempt.depot, attempt.gear is none)
+    else Remark { text: attempt.depot.job, tone: :plain }
+}
+
+fn draw_heading(edit frame: Frame, app: App) {
+  attempt = app.attempt
+  motion = match attempt.gear {
+    some(gear) if attempt.status() is :driving => {
+      if gear is :forward { "↑ FORWARD" } else { "↓ BACKING" }
+    }
+    else => "STOPPED"
+  }
+
+  frame.put(1, 0, attempt.depot.name, Style { bold: true })
+  tally = "{meters(attempt.now())}   {attempt.shunts().with_noun("shunt", "shunts")}   {motion.pad_start(9)}"
+  frame.put(frame.columns - tally.char_count() - 1, 0, tally, Style {})
+}
+
+// The whole attempt as a bar, colored by the most bent hitch at each moment.
+fn draw_timeline(edit frame: Frame, app: App) {
+  last = app.attempt.now()
+  title = " REPLAY {meters(app.moment()).pad_start(meters(last).size)} of {meters(last)} "
+  frame.put(0, 0, title, Style { bold: true, reverse: true })
+
+  left = title.size + 1
+  span = max(frame.columns - left - 2, 1)
+  for column in 0..=span {
+    current = app.attempt.history[column * last / span].rig
+    var worst = 0.0
+    for trailer in 1..=current.trailers() {
+      worst = max(worst, current.hitch_degrees(trailer).abs())
+    }
+
+    frame.put(left + column, 0, "━", Style { color: gauges.danger_color(worst) })
+  }
+
+  if app.fold_began() is some(began) {
+    frame.put(left + began * span / max(last, 1), 0, fold_mark, tone_style(:warning))
+  }
+
+  frame.put(left + app.moment() * span / max(last, 1), 0, "█", Style {})
+}
+
+fn draw_map(edit frame: Frame, app: App, remark: Remark) {
+  attempt = app.attempt
+  camera = scene.overview(attempt.depot, frame.columns, frame.rows)
+  var picture = Picture.new(camera)
+  scene.paint_depot(edit picture, attempt.depot)
+  scene.paint_tracks(
+    edit picture,
+    attempt.history,
+    if app.replay is none { 0 } else { app.moment() },
+  )
+  scene.paint_rig(edit picture, attempt.history[app.moment()].rig)
+  picture.draw(edit frame)
+
+  if attempt.status() is :crashed(crash) and app.fold_began() is some(began) {
+    mark(
+      edit frame,
+      camera,
+      crash.spot(attempt.history[began].rig, attempt.depot),
+      fold_mark,
+      :warning,
+    )
+  }
+
+  if remark.spot is some(spot) {
+    mark(edit frame, camera, spot, if remark.tone is :bad { "X" } else { "!" }, remark.tone)
+  }
+}
+
+fn mark(edit frame: Frame, camera: Camera, spot: Point, symbol: Str, tone: Tone) {
+  if camera.cell_at(spot) is some((column, row)) {
+    frame.put(column, row, symbol, tone_style(tone))
+  }
+}
