@@ -3,12 +3,33 @@ import ./attempt { Attempt }
 import ./depots
 import ./replay { Replay }
 
+pub type Job = Size where it < depots.all.size
+
 pub type App {
+  pub readonly job: Job = 0,
+  pub menu: Job? = none,  // While the list of depots is open, this is the one that's selected.
   pub attempt: Attempt,
   pub replay: Replay? = none,  // This is none while the player is at the wheel.
 }
 
-pub fn App.new() -> App { App { attempt: Attempt.new(depots.all[0]) } }
+pub fn App.new() -> App { App { menu: 0, attempt: Attempt.new(depots.all[0]) } }
+
+pub fn App.start(edit self, job: Job) {
+  (@job, @menu, @replay) = (job, none, none)
+  @attempt = Attempt.new(depots.all[job])
+}
+
+// After the last job, this opens the list of depots.
+pub fn App.start_next(edit self) {
+  if Job.of(@job + 1) is some(next) { @start(next) } else { @open_menu() }
+}
+
+pub fn App.open_menu(edit self) { @menu = @job }
+
+pub fn App.close_menu(edit self) {
+  @menu = none
+  @attempt.shift(none)
+}
 
 // The moment of the attempt that's on the screen.
 pub fn App.moment(self) -> Size { @replay?.moment else @attempt.now() }

@@ -27,3 +27,12 @@ test "nothing stands in a bay" {
   depot = all[each(0..all.size)]
   expect depot.obstacles.all(obstacle => not depot.bay.touches(obstacle.shape))
 }
+
+test "the jobs work up from one trailer to three" {
+  expect all.map(each => each.trailers) == [1, 1, 1, 2, 2, 3, 3]
+}
+
+test "a rig starts nearly straight" {
+  start = all[each(0..all.size)].start()
+  for trailer in 1..=start.trailers() { expect start.hitch_degrees(trailer).abs() < 10.0 }
+}

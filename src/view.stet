@@ -2,8 +2,9 @@
 // inside a handler.
 import extra/term_ui as ui
 import extra/tui { Key }
-import ./app { App }
+import ./app { App, Job }
 import ./attempt { Attempt }
+import ./menu
 import ./rig { Gear, steps_per_meter }
 import ./screen
 
@@ -17,6 +18,7 @@ const replay_step_time = 25ms
 
 pub fn show(edit app: App) {
   if is_pressed('q') { ui.quit() }
+  if app.menu is some(selected) { return choose(edit app, selected) }
   keys = if app.replay is none { play(edit app) } else { review(edit app) }
   screen.draw(app, keys)
 }
@@ -28,12 +30,30 @@ fn is_pressed(letter: Char, other: Key? = none) -> Bool {
     or (other is some(key) and ui.is_pressed(key))
 }
 
+fn choose(edit app: App, selected: Job) {
+  if is_pressed('w', :up) { app.menu = Job.of(selected - 1) else selected }
+  if is_pressed('s', :down) { app.menu = Job.of(selected + 1) else selected }
+  if ui.is_pressed(:enter) { app.start(selected) }
+  if is_pressed('m', :escape) { app.close_menu() }
+  menu.draw(selected)
+}
+
 // Handles the keys of an attempt, and returns the line that lists them.
 fn play(edit app: App) -> Text {
   if is_pressed('r') { app.open_replay() }
-  if app.attempt.status() is not :driving { return "R replay and take over  Q quit" }
-  drive(edit app.attempt)
-  "←→ steer  C center  ↓ back  ↑ forward  Space stop  R replay  Q quit"
+  if is_pressed('m', :escape) { app.open_menu() }
+  if is_pressed('n') { app.start(app.job) }
+  match app.attempt.status() {
+    :driving => {
+      drive(edit app.attempt)
+      "←→ steer  ↓ back  ↑ forward  Space stop  R replay  M menu"
+    }
+    :crashed(_) => "R replay and take over  N start again  M menu  Q quit"
+    :parked => {
+      if ui.is_pressed(:enter) { app.start_next() }
+      "Enter next job  R replay  N start again  M menu  Q quit"
+    }
+  }
 }
 
 fn drive(edit attempt: Attempt) {

@@ -12,6 +12,7 @@ type Game { app: App, session: ui.Session }
 fn Game.new(columns: Int = 80, rows: Int = 24) -> Game {
   var game = Game { app: App.new(), session: ui.Session.new((columns, rows)) }
   _ = game.frame()
+  game.press("\r")
   game
 }
 
@@ -129,4 +130,24 @@ test "the rig doesn't roll during a replay, or after it" {
   game.press("r")
   game.wait(3)
   expect game.app.attempt.now() == 3
+}
+
+test "the menu starts any depot, and going back from it keeps the attempt" {
+  var game = Game.new()
+  game.press(down)
+  game.wait(3)
+  game.press("m{up}")
+  game.wait(3)
+  expect game.shows("The Last Job") and game.app.menu == 0
+  game.press("\x1b")
+  expect game.shows("0.3 m") and game.shows("STOPPED")
+  game.press("m{down.repeat(9)}\r")
+  expect game.shows("The Last Job") and game.shows("Hitch 3") and game.app.attempt.now() == 0
+}
+
+test "N starts again after a crash" {
+  var game = jackknifed()
+  game.press("n")
+  var fresh = Game.new()
+  expect game.frame().text() == fresh.frame().text()
 }

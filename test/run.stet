@@ -30,7 +30,7 @@ fn main() {
   terminal = Exec.stream(child, :input) else panic("it has no terminal")
   var screen = tui.Pane.new(80, 24, 0)
   wait_for(terminal, edit screen, "Roadhouse")
-  terminal.add("s".bytes)
+  terminal.add("\rs".bytes)
   wait_for(terminal, edit screen, "1.0 m")
   terminal.add("q".bytes)
 

@@ -1,0 +1,52 @@
+// The title screen: the list of depots, and how to play.
+import extra/term_ui as ui
+import extra/tui { Frame, Style }
+import ./depots
+import ./paint { unit_paint }
+import ./rig { TrailerCount }
+
+const width = 72
+
+const instructions: [Str] = [
+  "Back the whole rig into the gray bay and stop. Don't touch anything,",
+  "and don't fold a hitch to 75°. To straighten the first trailer, steer",
+  "toward its needle. A hollow needle shows where a hitch is heading.",
+  "",
+  "←→ or A D  steer       C  center the wheel     R  replay and take over",
+  "↓ or S     creep back  Space  stop             N  start again",
+  "↑ or W     pull ahead                          M  this menu   Q  quit",
+]
+
+pub fn draw(selected: Size) {
+  ui.canvas((edit frame) => {
+    left = max((frame.columns - width) / 2, 0)
+    top = max((frame.rows - depots.all.size - instructions.size - 5) / 2, 0)
+    title = Style { color: unit_paint(2).rgb.color(), bold: true }
+    frame.put(left, top, "R E V E R S E   T H E   R O A D   T R A I N", title)
+
+    for job, place in depots.all {
+      row = top + 2 + job
+      pointer = if job == selected { ">" } else { " " }
+      frame.put(left, row, "{pointer} {job + 1}. {place.name.pad_end(14)}", Style {
+        reverse: job == selected,
+      })
+
+      draw_rig(edit frame, left + 22, row, place.trailers)
+    }
+
+    for line, text in instructions {
+      frame.put(left, top + depots.all.size + 3 + line, text, Style {})
+    }
+  })
+
+  ui.label(" ↑↓ choose  Enter start  Esc back to the yard  Q quit", style: Style { dim: true })
+}
+
+fn draw_rig(edit frame: Frame, left: Int, row: Int, trailers: TrailerCount) {
+  frame.put(left, row, "▃▆▆", Style { color: unit_paint(0).rgb.color() })
+  for trailer in 1..=trailers {
+    frame.put(left + 6 * trailer - 3, row, "▁▆▆▆▆▆", Style {
+      color: unit_paint(trailer).rgb.color(),
+    })
+  }
+}
