@@ -9,8 +9,6 @@ pub const samples_per_cell = across * down
 // Has a bit for each sample of a cell, row by row from the top left.
 pub type Mask = u32
 
-pub const full: Mask = 0xFFFF_FFFF
-
 // An inverted glyph is inked wherever its character isn't.
 pub data Glyph { char: Char, is_inverted: Bool }
 
@@ -33,25 +31,34 @@ const blocks: List<(Char, Mask)> = [
   ('▚', 0xCCCC_3333),
 ]
 
-// If no block has this few samples wrong, as for a thin drawbar, Braille dots are used.
-const most_wrong_samples = 7
-
-pub fn nearest(ink: Mask) -> Glyph {
-  if ink == 0 or ink == full { return Glyph { char: ' ', is_inverted: ink == full } }
-
+// Returns the block that has the fewest samples wrong, and how many that is.
+fn best_block(ink: Mask) -> (Glyph, Int) {
   var best = Glyph { char: ' ', is_inverted: false }, fewest_wrong = samples_per_cell + 1
   for (char, mask) in blocks {
     for is_inverted in [false, true] {
-      wrong = Int((ink ^ if is_inverted { ~mask } else { mask }).count_ones())
+      wrong = differences(ink, if is_inverted { ~mask } else { mask })
       if wrong < fewest_wrong { (best, fewest_wrong) = (Glyph { char, is_inverted }, wrong) }
     }
   }
 
-  if fewest_wrong <= most_wrong_samples {
-    best
-  } else {
-    Glyph { char: braille(dots_of(ink)), is_inverted: false }
-  }
+  (best, fewest_wrong)
+}
+
+fn differences(a: Mask, b: Mask) -> Int { Int((a ^ b).count_ones()) }
+
+pub fn nearest_block(ink: Mask) -> Glyph { best_block(ink).0 }
+
+// A block looks more solid than dots, so it's kept if it has no more samples wrong than this.
+const near_enough = 8
+
+// Falls back on Braille dots if they fit where no block does, or if the nearest block would leave
+// out something thin, such as a drawbar.
+pub fn nearest(ink: Mask) -> Glyph {
+  (block, wrong) = best_block(ink)
+  (dots, covered) = dots_of(ink)
+  is_lost = block == Glyph { char: ' ', is_inverted: false } and dots.count_ones() >= 2
+  is_poor = wrong > near_enough and wrong > differences(ink, covered)
+  if is_lost or is_poor { Glyph { char: braille(dots), is_inverted: false } } else { block }
 }
 
 // Braille has 2 dots across and 4 down. This returns the bit for one of them.
@@ -64,17 +71,21 @@ pub fn braille(dots: u8) -> Char {
   Char.of(0x2800 + u32(dots)) else panic("Braille has 256 cells")
 }
 
-// A dot stands for 2 by 2 samples, and is shown if half of them are inked.
-fn dots_of(ink: Mask) -> u8 {
-  var dots: u8 = 0
+// A dot stands for 2 by 2 samples, and is shown if half of them are inked. Returns the dots, and
+// the samples that they stand for.
+fn dots_of(ink: Mask) -> (u8, Mask) {
+  var dots: u8 = 0, covered: Mask = 0
   for row in 0..4 {
     for column in 0..2 {
-      patch = (ink >> (2 * row * across + 2 * column)) & 0x33
-      if patch.count_ones() >= 2 { dots |= dot(column, row) }
+      patch: Mask = 0x33 << (2 * row * across + 2 * column)
+      if (ink & patch).count_ones() >= 2 {
+        dots |= dot(column, row)
+        covered |= patch
+      }
     }
   }
 
-  dots
+  (dots, covered)
 }
 
 test nearest {
@@ -82,5 +93,6 @@ test nearest {
   0x0000_00FF => Glyph { char: '▆', is_inverted: true }
   0xFFF3_0000 => Glyph { char: '▃', is_inverted: false }
   0x8888_8888 => Glyph { char: '▊', is_inverted: true }
+  0x000F_0000 => Glyph { char: '⠤', is_inverted: false }
   0x00FF_0000 => Glyph { char: '⠤', is_inverted: false }
 }

@@ -80,14 +80,19 @@ pub fn Picture.dot(edit self, spot: Point, color: Color) {
   cell.dot_color = color
 }
 
-// Writes a name on whatever is painted here. It never covers an edge, or shows through a rig.
+// Writes a name on whatever is painted here, unless it would cover an edge. A rig hides it.
 pub fn Picture.label(edit self, spot: Point, name: Str, color: Color) {
-  for position, char in name.char_list() {
-    shift = (F64(position) - F64(name.char_count() - 1) / 2.0) * @camera.meters_per_column
-    (column, row) = @camera.cell_at(spot + point(shift, 0.0)) else continue
-    @cells[row * @camera.columns + column].letter = (char, color)
-  }
+  letters = name.char_list()
+  shift = F64(letters.size - 1) / 2.0 * @camera.meters_per_column
+  (column, row) = @camera.cell_at(spot - point(shift, 0.0)) else return
+  if column + letters.size > @camera.columns { return }
+
+  first = row * @camera.columns + column
+  if not @cells[first..first + letters.size].all(cell => cell.is_plain()) { return }
+  for position, letter in letters { @cells[first + position].letter = (letter, color) }
 }
+
+fn Cell.is_plain(self) -> Bool { @samples.all(paint => paint == @samples[0]) }
 
 pub fn Picture.draw(self, edit frame: Frame) {
   for position, cell in @cells {
@@ -101,7 +106,7 @@ pub fn Picture.draw(self, edit frame: Frame) {
 fn Cell.look(self) -> (Char, Style) {
   top = @samples.max_by(paint => Int(paint)) else panic("a cell has samples")
   color = top.rgb.color()
-  if @samples.all(paint => paint == top) {
+  if @is_plain() {
     (char, pen): (Char, Color) = if top.layer is not :rig and @letter is some(letter) {
       letter
     } else if top.layer is :ground and @dots != 0 {
@@ -126,7 +131,7 @@ fn Cell.look(self) -> (Char, Style) {
     }
   }
 
-  glyph = glyphs.nearest(mask)
+  glyph = if is_one_layer { glyphs.nearest_block(mask) } else { glyphs.nearest(mask) }
   style = Style {
     color: blend(ink).color(),
     background: blend(rest).color(),

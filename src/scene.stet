@@ -33,8 +33,8 @@ fn paint_obstacle(edit picture: Picture, obstacle: Obstacle) {
     :shed => (:dark_iron, :iron, "SHED")
     :dock => (:timber, :timber, "")
     :fuel_tank => (:iron, :fuel_red, "FUEL")
-    :water_tank => (:iron, :water, "WATER")
-    :cattle_pen => (:timber, :mud, "")
+    :water_tank => (:iron, :water, "TANK")
+    :cattle_pen => (:timber, :mud, "CATTLE")
     :hay => (:timber, :straw, "HAY")
     :ute => (:water, :water, "ute")
     :tree => (:leaves, :leaves, "gum")
@@ -44,15 +44,18 @@ fn paint_obstacle(edit picture: Picture, obstacle: Obstacle) {
   picture.fill(shape, edge)
   picture.fill(shape, inside, inset: rim)
   (southwest, northeast) = shape.bounds()
-  picture.label(southwest.mix(northeast, 0.5), name, :rgb(16, 16, 16))
+  ink: Paint = if inside is :mud { :cow } else { :mud }
+  picture.label(southwest.mix(northeast, 0.5), name, ink.rgb.color())
   if obstacle.kind is :cattle_pen and shape is :rectangle(pen) { paint_cattle(edit picture, pen) }
 }
 
 // Scatters a herd over the pen by steps that don't repeat, so that it looks the same each time.
 fn paint_cattle(edit picture: Picture, pen: Rectangle) {
-  for cow in 0..(pen.length * pen.width / 30.0).to_int_clamped(1) {
+  for cow in 0..(pen.length * pen.width / 24.0).to_int_clamped(1) {
     ahead = ((F64(cow) * 0.7549 + 0.5).floor_mod(1.0) - 0.5) * (pen.length - 5.0)
     left = ((F64(cow) * 0.5698 + 0.5).floor_mod(1.0) - 0.5) * (pen.width - 5.0)
+    if ahead.abs() < 5.5 and left.abs() < 3.0 { continue }  // This leaves room for the name.
+
     middle = Pose { ..pen.middle, at: pen.middle.offset(ahead, left) }.turned(F64(cow) * 2.4)
     picture.fill(:rectangle(Rectangle { middle, length: 1.8, width: 0.9 }), :cow)
     picture.fill(:disc(middle.offset(1.1), 0.4), :stone)
