@@ -1,0 +1,99 @@
+// An old hand who knows each depot's way in, and calls out how to steer from wherever the rig is.
+import ./depot { Depot, Waypoint }
+import ./judge
+import ./rig { Gear, Notch, Rig, TrailerCount, full_lock, steps_per_meter }
+
+pub type Call = roll(Gear, Notch) | stop | give_up
+
+pub type Spotter { pub readonly route: List<Waypoint> }
+
+pub fn Spotter.new(place: Depot) -> Spotter { Spotter { route: place.route() } }
+
+// `last_gear` is the way that the rig last moved.
+pub fn Spotter.call(self, current: Rig, place: Depot, last_gear: Gear?) -> Call {
+  if judge.miss(current, place.bay) is none { return :stop }
+
+  // Once the rig is pulling forward, it goes on until it's well lined up, or the calls would
+  // dither.
+  has_room = @has_room_ahead(current, place)
+  is_lining_up = last_gear == :forward and has_room and not @is_lined_up(current)
+  if not is_lining_up and @can_back_in(current, place) {
+    return :roll(:backward, @wheel_backward(current))
+  }
+
+  if has_room { :roll(:forward, @wheel_forward(current)) } else { :give_up }
+}
+
+// Tries the rest of the job, as a driver who corrects the wheel only every half meter.
+fn Spotter.can_back_in(self, take current: Rig, place: Depot) -> Bool {
+  var wheel: Notch = 0
+  for step in 0..2 * @route.size {
+    if step % (steps_per_meter / 2) == 0 { wheel = @wheel_backward(current) }
+    current = current.rolled(:backward, wheel)
+    if judge.crash(current, place) is not none { return false }
+    if judge.miss(current, place.bay) is none { return true }
+  }
+
+  false
+}
+
+fn Spotter.has_room_ahead(self, take current: Rig, place: Depot) -> Bool {
+  for _ in 0..3 * steps_per_meter {
+    current = current.rolled(:forward, @wheel_forward(current))
+    if judge.crash(current, place) is not none { return false }
+  }
+
+  true
+}
+
+fn Spotter.is_lined_up(self, current: Rig) -> Bool {
+  ideal = @nearest(current, current.trailers()).rig
+  every trailer in 1..current.axles.size {
+    (current.hitch_degrees(trailer) - ideal.hitch_degrees(trailer)).abs() < 10.0
+  }
+}
+
+// Returns the waypoint at which a unit is nearest to where it is now.
+fn Spotter.nearest(self, current: Rig, unit: Size) -> read Waypoint {
+  at = current.axles[unit].at
+  @route.min_by(waypoint => (waypoint.rig.axles[unit].at - at).length_squared())
+    else panic("a route has at least its first waypoint")
+}
+
+// Notches of left wheel for each meter that the last trailer is left of the route, each radian that
+// it points left of it, and each radian of extra bend at each hitch. The signs alternate, since
+// each trailer steers the next the opposite way.
+data Gains { drift: F64, heading: F64, hitches: [F64; 3] }
+
+// These are from a linear-quadratic regulator for a straight rig in reverse, with weights of 4 on
+// drift, 50 on each angle and 1 on the wheel. They'd need working out again for other dimensions.
+table gains(trailers: TrailerCount) -> Gains {
+  1 => Gains { drift: 1.9, heading: -22.4, hitches: [21.9, 0.0, 0.0] }
+  2 => Gains { drift: -1.9, heading: 29.4, hitches: [28.7, -48.9, 0.0] }
+  3 => Gains { drift: 1.9, heading: -36.4, hitches: [34.2, -80.2, 97.3] }
+}
+
+fn Spotter.wheel_backward(self, current: Rig) -> Notch {
+  last = current.trailers()
+  (ideal, gain) = (@nearest(current, last), gains(last))
+  var notches = F64(ideal.wheel)
+    + gain.drift * ideal.rig.axles[last].local(current.axles[last].at).y
+    + gain.heading * current.axles[last].angle_from(ideal.rig.axles[last])
+  for trailer in 1..=last {
+    extra = current.hitch_degrees(trailer) - ideal.rig.hitch_degrees(trailer)
+    notches += gain.hitches[trailer - 1] * extra.to_radians()
+  }
+
+  nearest_notch(notches)
+}
+
+// Going forward, the trailers sort themselves out, so only the truck has to find the route.
+fn Spotter.wheel_forward(self, current: Rig) -> Notch {
+  ideal = @nearest(current, 0)
+  (truck, on_route) = (current.axles[0], ideal.rig.axles[0])
+  nearest_notch(
+    F64(ideal.wheel) - 2.0 * on_route.local(truck.at).y - 18.0 * truck.angle_from(on_route)
+  )
+}
+
+fn nearest_notch(notches: F64) -> Notch { notches.round().to_int_clamped(-full_lock, full_lock) }

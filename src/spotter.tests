@@ -1,0 +1,45 @@
+import ./attempt { Attempt }
+import ./depots
+import ./fixtures { drive, pose, yard }
+
+// Follows the calls as a person might: listening only now and then, and turning the wheel by a
+// notch for each step.
+fn follow(edit attempt: Attempt, steps_between_calls: Int) {
+  spotter = Spotter.new(attempt.depot)
+  while attempt.status() is :driving and attempt.now() < 3000 {
+    match spotter.call(attempt.rig(), attempt.depot, attempt.history[attempt.now()].gear) {
+      :stop => attempt.shift(none)
+      :give_up => return
+      :roll(gear, wheel) => for _ in 0..steps_between_calls {
+        attempt.steer((wheel - attempt.wheel).sign())
+        attempt.shift(gear)
+        attempt.roll()
+      }
+    }
+  }
+}
+
+test "every depot can be parked with no shunt, by a driver who is up to a second slow" {
+  var attempt = Attempt.new(depots.all[each(0..depots.all.size)])
+  follow(edit attempt, each(4, 7, 10))
+  expect attempt.status() is :parked and attempt.shunts() == 0
+}
+
+test "every depot can still be parked after a bad start" {
+  var attempt = Attempt.new(depots.all[each(0..depots.all.size)])
+  drive(edit attempt, :backward, each(-2, 2), 60)
+  follow(edit attempt, 5)
+  expect attempt.status() is :parked
+}
+
+test "a road train that's too bent to save is pulled forward first" {
+  var attempt = Attempt.new(yard(3))
+  drive(edit attempt, :backward, 2, 80)
+  follow(edit attempt, 5)
+  expect attempt.status() is :parked and attempt.shunts() == 1
+}
+
+test "the spotter gives up on a rig that has no way in and no room" {
+  place = yard(3)
+  expect Spotter.new(place).call(Rig.straight(3, pose(3.0, 19.0, 90.0)), place, none) is :give_up
+}
