@@ -2,6 +2,7 @@
 import ./attempt { Attempt }
 import ./depots
 import ./replay { Replay }
+import ./spotter { Call, Spotter }
 
 pub type Job = Size where it < depots.all.size
 
@@ -10,12 +11,13 @@ pub type App {
   pub menu: Job? = none,  // While the list of depots is open, this is the one that's selected.
   pub attempt: Attempt,
   pub replay: Replay? = none,  // This is none while the player is at the wheel.
+  pub readonly spotter: Spotter? = none,
 }
 
 pub fn App.new() -> App { App { menu: 0, attempt: Attempt.new(depots.all[0]) } }
 
 pub fn App.start(edit self, job: Job) {
-  (@job, @menu, @replay) = (job, none, none)
+  (@job, @menu, @replay, @spotter) = (job, none, none, none)
   @attempt = Attempt.new(depots.all[job])
 }
 
@@ -29,6 +31,16 @@ pub fn App.open_menu(edit self) { @menu = @job }
 pub fn App.close_menu(edit self) {
   @menu = none
   @attempt.shift(none)
+}
+
+pub fn App.toggle_spotter(edit self) {
+  @spotter = if @spotter is none { Spotter.new(@attempt.depot) } else { none }
+}
+
+// Returns what the spotter is calling, if the player has one and is driving.
+pub fn App.call(self) -> Call? {
+  if @replay is not none or @attempt.status() is not :driving { return none }
+  (try @spotter).call(@attempt.rig(), @attempt.depot, @attempt.history[@attempt.now()].gear)
 }
 
 // The moment of the attempt that's on the screen.

@@ -43,11 +43,15 @@ fn reading(degrees: F64) -> Text {
   "{whole.to_fixed(0).pad_start(2)}°{side}"
 }
 
-pub fn draw(edit frame: Frame, current: Rig, wheel: Notch) {
+// `wanted` is where the spotter would have the wheel.
+pub fn draw(edit frame: Frame, current: Rig, wheel: Notch, wanted: Notch? = none) {
   count = current.axles.size
   steering = F64(wheel * degrees_per_notch)
   dial = Gauge(0, count, frame.columns, F64(full_lock * degrees_per_notch))
   dial.draw(edit frame, "Wheel {reading(steering)}", Style { bold: true }, steering, :usual)
+  if wanted is some(notch) and notch != wheel {
+    frame.put(dial.column(F64(notch * degrees_per_notch)), 1, "▼", Style { color: :green })
+  }
 
   var ahead = copy current
   for _ in 0..look_ahead { ahead = ahead.rolled(:backward, wheel) }

@@ -14,7 +14,7 @@ const instructions: [Str] = [
   "",
   "←→ or A D  steer       C  center the wheel     R  replay and take over",
   "↓ or S     creep back  Space  stop             N  start again",
-  "↑ or W     pull ahead                          M  this menu   Q  quit",
+  "↑ or W     pull ahead  H  call the spotter     M  this menu   Q  quit",
 ]
 
 pub fn draw(selected: Size) {

@@ -3,7 +3,8 @@ import ./attempt { Status }
 import ./depot { Depot }
 import ./geometry { Corner, Point }
 import ./judge { Contact }
-import ./rig { Part, Rig }
+import ./rig { Notch, Part, Rig }
+import ./spotter { Call }
 
 pub type Tone = plain | warning | bad | good
 
@@ -30,6 +31,25 @@ pub fn about(status: Status, rig: Rig, depot: Depot, is_stopped: Bool) -> Remark
     :driving => {
       if is_stopped and about_parking(rig, depot) is some(remark) { return remark }
       about_clearance(rig, depot)
+    }
+  }
+}
+
+// Puts a call into words for a driver whose wheel is at `wheel`.
+pub fn from_spotter(call: Call, wheel: Notch) -> Remark {
+  match call {
+    :stop => Remark { text: "Spotter: Whoa! You're in. Press Space.", tone: :good }
+    :give_up => Remark {
+      text: "Spotter: I can't get you in from here. Try the replay.",
+      tone: :warning,
+    }
+    :roll(gear, wanted) => {
+      arrows = (if wanted > wheel { "←" } else { "→" }).repeat((wanted - wheel).abs())
+      steering = if wanted == wheel { "hold the wheel there." } else { "steer {arrows}" }
+      match gear {
+        :backward => Remark { text: "Spotter: ↓ Come on back, and {steering}", tone: :plain }
+        :forward => Remark { text: "Spotter: ↑ Pull forward, and {steering}", tone: :warning }
+      }
     }
   }
 }

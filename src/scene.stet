@@ -1,7 +1,7 @@
 // Paints a depot and a rig. Whatever is solid is painted from the shape that the judge uses, and
 // decoration stays inside that shape.
 import ./attempt { History }
-import ./depot { Depot, Obstacle }
+import ./depot { Depot, Obstacle, Waypoint }
 import ./geometry { Pose, Rectangle, Shape, point }
 import ./paint { Paint, blend, unit_paint }
 import ./picture { Camera, Picture }
@@ -73,6 +73,14 @@ pub fn paint_tracks(edit picture: Picture, history: History, bright_until: Size)
         for tire in snapshot.rig.tires(unit) { picture.dot(tire, color) }
       }
     }
+  }
+}
+
+// Dots the path that the spotter has in mind for the last trailer.
+pub fn paint_route(edit picture: Picture, route: [Waypoint]) {
+  for step in 0..route.size by 15 {
+    ideal = route[step].rig
+    picture.dot(ideal.axles[ideal.trailers()].at, :rgb(96, 255, 96))
   }
 }
 

@@ -6,7 +6,7 @@ import ./gauges
 import ./geometry { Point }
 import ./picture { Camera, Picture }
 import ./remarks { Remark, Tone }
-import ./rig { meters }
+import ./rig { Notch, meters }
 import ./scene
 
 table tone_style(tone: Tone) -> Style {
@@ -20,18 +20,22 @@ const fold_mark = "◆"
 
 pub fn draw(app: App, keys: Str) {
   shown = app.attempt.history[app.moment()]
-  remark = current_remark(app)
+  wheel = if app.replay is none { app.attempt.wheel } else { shown.wheel }
+  call = app.call()
+  wanted: Notch? = if call is some(:roll(_, notch)) { notch } else { none }
+  remark = if call is some(heard) {
+    remarks.from_spotter(heard, wheel)
+  } else {
+    current_remark(app)
+  }
+
   ui.canvas(height: :fixed(1), (edit frame) => {
     if app.replay is none { draw_heading(edit frame, app) } else { draw_timeline(edit frame, app) }
   })
 
   ui.canvas((edit frame) => draw_map(edit frame, app, remark))
   ui.canvas(height: :fixed(gauges.rows), (edit frame) => {
-    gauges.draw(
-      edit frame,
-      shown.rig,
-      if app.replay is none { app.attempt.wheel } else { shown.wheel },
-    )
+    gauges.draw(edit frame, shown.rig, wheel, wanted)
   })
 
   ui.label(" {remark.text}", style: tone_style(remark.tone))
@@ -97,22 +101,15 @@ fn draw_map(edit frame: Frame, app: App, remark: Remark) {
   camera = scene.overview(attempt.depot, frame.columns, frame.rows)
   var picture = Picture.new(camera)
   scene.paint_depot(edit picture, attempt.depot)
-  scene.paint_tracks(
-    edit picture,
-    attempt.history,
-    if app.replay is none { 0 } else { app.moment() },
-  )
+  bright_until = if app.replay is none { 0 } else { app.moment() }
+  scene.paint_tracks(edit picture, attempt.history, bright_until)
+  if app.spotter is some(spotter) { scene.paint_route(edit picture, spotter.route) }
   scene.paint_rig(edit picture, attempt.history[app.moment()].rig)
   picture.draw(edit frame)
 
   if attempt.status() is :crashed(crash) and app.fold_began() is some(began) {
-    mark(
-      edit frame,
-      camera,
-      crash.spot(attempt.history[began].rig, attempt.depot),
-      fold_mark,
-      :warning,
-    )
+    hitch = crash.spot(attempt.history[began].rig, attempt.depot)
+    mark(edit frame, camera, hitch, fold_mark, :warning)
   }
 
   if remark.spot is some(spot) {

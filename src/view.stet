@@ -46,7 +46,8 @@ fn play(edit app: App) -> Text {
   match app.attempt.status() {
     :driving => {
       drive(edit app.attempt)
-      "←→ steer  ↓ back  ↑ forward  Space stop  R replay  M menu"
+      if is_pressed('h') { app.toggle_spotter() }
+      "←→ steer  ↓ back  ↑ forward  Space stop  H spotter  R replay  M menu"
     }
     :crashed(_) => "R replay and take over  N start again  M menu  Q quit"
     :parked => {

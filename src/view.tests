@@ -1,5 +1,6 @@
 // A Session runs the view with no terminal.
 import extra/tui { Frame }
+import ./depots
 import ./scene
 
 const left = "\x1b[D"
@@ -150,4 +151,29 @@ test "N starts again after a crash" {
   game.press("n")
   var fresh = Game.new()
   expect game.frame().text() == fresh.frame().text()
+}
+
+// Plays by nothing but what the spotter says on the screen, looking again every 0.8 m.
+fn Game.obey_spotter(edit self) {
+  for _ in 0..200 {
+    said = @frame().text().lines().first_where(line => line.contains("Spotter:")) else return
+    if said.contains("Press Space") { return @press(" ") }
+    gear = if said.contains("↑") { up } else { down }
+    @press(left.repeat(said.count("←")) + right.repeat(said.count("→")) + gear)
+    @wait(8)
+  }
+}
+
+test "the whole day can be played with the keys" {
+  set_time_limit(120s)
+  var game = Game.new(80, 8)
+  for place in depots.all {
+    expect game.shows(place.name)
+    game.press("h")
+    game.obey_spotter()
+    expect game.shows("PARKED!")
+    game.press("\r")
+  }
+
+  expect game.app.menu == 6
 }
