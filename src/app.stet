@@ -6,18 +6,23 @@ import ./spotter { Call, Spotter }
 
 pub type Job = Size where it < depots.all.size
 
+pub type Stars = Int where 0 <= it <= 3
+
 pub type App {
   pub readonly job: Job = 0,
   pub menu: Job? = none,  // While the list of depots is open, this is the one that's selected.
   pub attempt: Attempt,
   pub replay: Replay? = none,  // This is none while the player is at the wheel.
   pub readonly spotter: Spotter? = none,
+  pub readonly has_used_spotter: Bool = false,
+  pub readonly best: List<Stars> = List.filled(depots.all.size, 0),  // for each job
 }
 
 pub fn App.new() -> App { App { menu: 0, attempt: Attempt.new(depots.all[0]) } }
 
 pub fn App.start(edit self, job: Job) {
   (@job, @menu, @replay, @spotter) = (job, none, none, none)
+  @has_used_spotter = false
   @attempt = Attempt.new(depots.all[job])
 }
 
@@ -30,10 +35,27 @@ pub fn App.open_menu(edit self) { @menu = @job }
 
 pub fn App.close_menu(edit self) {
   @menu = none
-  @attempt.shift(none)
+  @stop()
 }
 
+// Stopping is what parks a rig, so this is where stars are won.
+pub fn App.stop(edit self) {
+  @attempt.shift(none)
+  @best[@job] = max(@best[@job], @stars())
+}
+
+// A star for parking, another if there was no spotter, and another if there was no takeover.
+pub fn App.stars(self) -> Stars {
+  claim (result > 0) == (@attempt.status() is :parked)
+
+  if @attempt.status() is not :parked { return 0 }
+  3 - Int(@has_used_spotter) - Int(@attempt.takeovers > 0)
+}
+
+pub fn star_row(stars: Stars) -> Text { "★".repeat(stars) + "☆".repeat(3 - stars) }
+
 pub fn App.toggle_spotter(edit self) {
+  @has_used_spotter = true
   @spotter = if @spotter is none { Spotter.new(@attempt.depot) } else { none }
 }
 
@@ -51,14 +73,14 @@ pub fn App.open_replay(edit self) { @replay = Replay { moment: @attempt.now() } 
 // The rig waits for a key when the player comes back to it.
 pub fn App.close_replay(edit self) {
   @replay = none
-  @attempt.shift(none)
+  @stop()
 }
 
 // Takes the wheel at the moment on the screen, unless the attempt had ended by then.
 pub fn App.take_over(edit self) {
   if not @can_take_over() { return }
   @attempt.take_over(@moment())
-  @replay = none
+  @close_replay()
 }
 
 pub fn App.can_take_over(self) -> Bool {

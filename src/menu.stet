@@ -1,6 +1,7 @@
 // The title screen: the list of depots, and how to play.
 import extra/term_ui as ui
 import extra/tui { Frame, Style }
+import ./app { Stars, star_row }
 import ./depots
 import ./paint { unit_paint }
 import ./rig { TrailerCount }
@@ -11,13 +12,14 @@ const instructions: [Str] = [
   "Back the whole rig into the gray bay and stop. Don't touch anything,",
   "and don't fold a hitch to 75°. To straighten the first trailer, steer",
   "toward its needle. A hollow needle shows where a hitch is heading.",
+  "Win a star for parking, one for no spotter, and one for no takeover.",
   "",
   "←→ or A D  steer       C  center the wheel     R  replay and take over",
   "↓ or S     creep back  Space  stop             N  start again",
   "↑ or W     pull ahead  H  call the spotter     M  this menu   Q  quit",
 ]
 
-pub fn draw(selected: Size) {
+pub fn draw(selected: Size, best: [Stars]) {
   ui.canvas((edit frame) => {
     left = max((frame.columns - width) / 2, 0)
     top = max((frame.rows - depots.all.size - instructions.size - 5) / 2, 0)
@@ -31,7 +33,8 @@ pub fn draw(selected: Size) {
         reverse: job == selected,
       })
 
-      draw_rig(edit frame, left + 22, row, place.trailers)
+      frame.put(left + 21, row, star_row(best[job]), title)
+      draw_rig(edit frame, left + 27, row, place.trailers)
     }
 
     for line, text in instructions {

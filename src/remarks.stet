@@ -13,10 +13,10 @@ pub data Remark { text: Text, tone: Tone, spot: Point? = none }
 // A gap under this many meters gets a warning.
 const close_call = 1.0
 
-// Returns what the driver most needs to know, if anything.
+// Returns what's wrong, or nearly wrong, if anything is.
 pub fn about(status: Status, rig: Rig, depot: Depot, is_stopped: Bool) -> Remark? {
   match status {
-    :parked => Remark { text: "PARKED!", tone: :good }
+    :parked => none
     :crashed(crash) => {
       spot = crash.spot(rig, depot)
       text = match crash {

@@ -1,7 +1,7 @@
 // What the screen shows: a heading, the map, the gauges, a remark and the keys.
 import extra/term_ui as ui
 import extra/tui { Frame, Style }
-import ./app { App }
+import ./app { App, star_row }
 import ./gauges
 import ./geometry { Point }
 import ./picture { Camera, Picture }
@@ -53,8 +53,20 @@ fn current_remark(app: App) -> Remark {
       else Remark { text: "Wind to any moment, and take over from there.", tone: :plain }
   }
 
+  if attempt.status() is :parked { return Remark { text: score(app), tone: :good } }
   remarks.about(attempt.status(), attempt.rig(), attempt.depot, attempt.gear is none)
     else Remark { text: attempt.depot.job, tone: :plain }
+}
+
+fn score(app: App) -> Text {
+  advice = match (app.has_used_spotter, app.attempt.takeovers > 0) {
+    (false, false) => "You beauty!"
+    (true, false) => "Now try it without the spotter."
+    (false, true) => "Now try it in one go, with no takeover."
+    (true, true) => "Now try it with no spotter and no takeover."
+  }
+
+  "PARKED! {star_row(app.stars())}  {advice}"
 }
 
 fn draw_heading(edit frame: Frame, app: App) {

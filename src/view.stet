@@ -3,7 +3,6 @@
 import extra/term_ui as ui
 import extra/tui { Key }
 import ./app { App, Job }
-import ./attempt { Attempt }
 import ./menu
 import ./rig { Gear, steps_per_meter }
 import ./screen
@@ -35,7 +34,7 @@ fn choose(edit app: App, selected: Job) {
   if is_pressed('s', :down) { app.menu = Job.of(selected + 1) else selected }
   if ui.is_pressed(:enter) { app.start(selected) }
   if is_pressed('m', :escape) { app.close_menu() }
-  menu.draw(selected)
+  menu.draw(selected, app.best)
 }
 
 // Handles the keys of an attempt, and returns the line that lists them.
@@ -45,8 +44,7 @@ fn play(edit app: App) -> Text {
   if is_pressed('n') { app.start(app.job) }
   match app.attempt.status() {
     :driving => {
-      drive(edit app.attempt)
-      if is_pressed('h') { app.toggle_spotter() }
+      drive(edit app)
       "←→ steer  ↓ back  ↑ forward  Space stop  H spotter  R replay  M menu"
     }
     :crashed(_) => "R replay and take over  N start again  M menu  Q quit"
@@ -57,13 +55,16 @@ fn play(edit app: App) -> Text {
   }
 }
 
-fn drive(edit attempt: Attempt) {
+fn drive(edit app: App) {
+  if ui.is_pressed(:char(' ')) { app.stop() }
+  if is_pressed('h') { app.toggle_spotter() }
+
+  edit attempt = app.attempt
   if is_pressed('a', :left) { attempt.steer(1) }
   if is_pressed('d', :right) { attempt.steer(-1) }
   if is_pressed('c') { attempt.steer(-attempt.wheel) }
   if is_pressed('s', :down) { attempt.shift(:backward) }
   if is_pressed('w', :up) { attempt.shift(:forward) }
-  if ui.is_pressed(:char(' ')) { attempt.shift(none) }
   if attempt.gear is some(gear) and ui.every("roll", step_time(gear)) { attempt.roll() }
 }
 

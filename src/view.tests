@@ -177,3 +177,29 @@ test "the whole day can be played with the keys" {
 
   expect game.app.menu == 6
 }
+
+// Backs into the first depot the way that its rig came out.
+fn Game.park_unaided(edit self) {
+  for leg in reverse depots.all[0].way_out {
+    @press("c" + (if leg.wheel > 0 { left } else { right }).repeat(leg.wheel.abs()) + down)
+    @wait(leg.meters * 10)
+  }
+
+  @press(" ")
+}
+
+test "the spotter and a takeover each cost a star, and the best score is kept" {
+  var game = Game.new(80, 8)
+  game.press("hh{down}")
+  game.wait(1)
+  game.press("r{left}\r")
+  game.park_unaided()
+  expect game.shows("PARKED! ★☆☆")
+  game.press("n")
+  game.park_unaided()
+  expect game.shows("PARKED! ★★★")
+  game.press("r{down}\r")
+  expect game.shows("PARKED! ★★☆")
+  game.press("m")
+  expect game.shows("Roadhouse       ★★★") and game.shows("Wool Shed       ☆☆☆")
+}
