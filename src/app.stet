@@ -13,6 +13,7 @@ pub type App {
   pub menu: Job? = none,  // While the list of depots is open, this is the one that's selected.
   pub attempt: Attempt,
   pub replay: Replay? = none,  // This is none while the player is at the wheel.
+  pub is_zoomed: Bool = false,
   pub readonly spotter: Spotter? = none,
   pub readonly has_used_spotter: Bool = false,
   pub readonly best: List<Stars> = List.filled(depots.all.size, 0),  // for each job

@@ -14,9 +14,10 @@ const instructions: [Str] = [
   "toward its needle. A hollow needle shows where a hitch is heading.",
   "Win a star for parking, one for no spotter, and one for no takeover.",
   "",
-  "←→ or A D  steer       C  center the wheel     R  replay and take over",
-  "↓ or S     creep back  Space  stop             N  start again",
-  "↑ or W     pull ahead  H  call the spotter     M  this menu   Q  quit",
+  "←→ or A D  steer         C  center the wheel   R  replay and take over",
+  "↓ or S     creep back    Z  zoom in or out     N  start again",
+  "↑ or W     pull forward  H  call the spotter   M  this menu",
+  "Space      stop                                Q  quit",
 ]
 
 pub fn draw(selected: Size, best: [Stars]) {

@@ -2,7 +2,7 @@
 // decoration stays inside that shape.
 import ./attempt { History }
 import ./depot { Depot, Obstacle, Waypoint }
-import ./geometry { Pose, Rectangle, Shape, point }
+import ./geometry { Point, Pose, Rectangle, Shape, point }
 import ./paint { Paint, blend, unit_paint }
 import ./picture { Camera, Picture }
 import ./rig { Rig }
@@ -13,6 +13,12 @@ const rim = 0.6
 // Returns a view of the whole yard and its fence.
 pub fn overview(depot: Depot, columns: Size, rows: Size) -> Camera {
   Camera.framing(columns, rows, depot.size * 0.5, depot.size + point(2.0, 2.0) * rim)
+}
+
+// Returns a view that's twice as close, around `center`.
+pub fn close_up(depot: Depot, columns: Size, rows: Size, center: Point) -> Camera {
+  whole = overview(depot, columns, rows)
+  Camera { ..whole, center, meters_per_column: whole.meters_per_column / 2.0 }
 }
 
 pub fn paint_depot(edit picture: Picture, depot: Depot) {

@@ -108,9 +108,24 @@ fn draw_timeline(edit frame: Frame, app: App) {
   frame.put(left + app.moment() * span / max(last, 1), 0, "█", Style {})
 }
 
+// A close-up follows the last trailer, until there's a crash to look at.
+fn camera_for(app: App, frame: Frame, remark: Remark) -> Camera {
+  place = app.attempt.depot
+  if not app.is_zoomed { return scene.overview(place, frame.columns, frame.rows) }
+
+  shown = app.attempt.history[app.moment()].rig
+  center = if remark.tone is :bad and remark.spot is some(spot) {
+    spot
+  } else {
+    shown.hitch(shown.trailers())
+  }
+
+  scene.close_up(place, frame.columns, frame.rows, center)
+}
+
 fn draw_map(edit frame: Frame, app: App, remark: Remark) {
   attempt = app.attempt
-  camera = scene.overview(attempt.depot, frame.columns, frame.rows)
+  camera = camera_for(app, frame, remark)
   var picture = Picture.new(camera)
   scene.paint_depot(edit picture, attempt.depot)
   bright_until = if app.replay is none { 0 } else { app.moment() }

@@ -18,6 +18,7 @@ const replay_step_time = 25ms
 pub fn show(edit app: App) {
   if is_pressed('q') { ui.quit() }
   if app.menu is some(selected) { return choose(edit app, selected) }
+  if is_pressed('z') { app.is_zoomed = not app.is_zoomed }
   keys = if app.replay is none { play(edit app) } else { review(edit app) }
   screen.draw(app, keys)
 }
@@ -45,9 +46,9 @@ fn play(edit app: App) -> Text {
   match app.attempt.status() {
     :driving => {
       drive(edit app)
-      "←→ steer  ↓ back  ↑ forward  Space stop  H spotter  R replay  M menu"
+      "←→ steer  ↓ back  ↑ forward  Space stop  Z zoom  H spotter  R replay  M menu"
     }
-    :crashed(_) => "R replay and take over  N start again  M menu  Q quit"
+    :crashed(_) => "R replay and take over  Z zoom  N start again  M menu  Q quit"
     :parked => {
       if ui.is_pressed(:enter) { app.start_next() }
       "Enter next job  R replay  N start again  M menu  Q quit"

@@ -203,3 +203,20 @@ test "the spotter and a takeover each cost a star, and the best score is kept" {
   game.press("m")
   expect game.shows("Roadhouse       ★★★") and game.shows("Wool Shed       ☆☆☆")
 }
+
+test "a close-up has the crash in the middle" {
+  var game = jackknifed()
+  game.press("z")
+  expect game.find_mark('X') == (40, 9)
+}
+
+test "any keys, at any size, leave a game that can be drawn" (choices: List<u8>, size: (u8, u8)) {
+  var game = Game.new(size.0 % 90, size.1 % 12)
+  for choice in choices.first_items(40) {
+    events = game.session.active_events()
+    game.session.send_event(events[choice % events.size])
+    _ = game.frame()
+    game.wait(choice % 4)
+    expect game.app.moment() <= game.app.attempt.now()
+  }
+}
