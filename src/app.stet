@@ -1,7 +1,7 @@
 // The state of the game, apart from the screen.
 import ./attempt { Attempt }
 import ./depots
-import ./replay { Replay }
+import ./replay { Origin, Replay }
 import ./spotter { Call, Spotter }
 
 pub type Job = Size where it < depots.all.size
@@ -88,8 +88,8 @@ pub fn App.can_take_over(self) -> Bool {
   @moment() < @attempt.now() or @attempt.status() is :driving
 }
 
-// Returns the moment at which the jackknife that ended the attempt began.
-pub fn App.fold_began(self) -> Size? {
+// Returns where the jackknife that ended the attempt began.
+pub fn App.origin(self) -> Origin? {
   :crashed(:jackknife(trailer)) = @attempt.status() else return none
-  replay.fold_began(@attempt.history, trailer)
+  replay.origin(@attempt.history, trailer)
 }

@@ -72,12 +72,13 @@ pub fn Picture.fill(edit self, shape: Shape, paint: Paint, inset: F64 = 0.0) {
 fn index(position: F64, count: Size) -> Int { position.floor().to_int_clamped(0, count) }
 
 // Leaves a small mark on the ground. It shows only in a cell that has no edge and nothing solid.
+// A cell's dots have one color, so a dot replaces those of any other.
 pub fn Picture.dot(edit self, spot: Point, color: Color) {
   (column, row) = @camera.cell_at(spot) else return
   within = @camera.on_screen(spot) - point(F64(column), F64(row))
   edit cell = @cells[row * @camera.columns + column]
+  if cell.dot_color != color { (cell.dots, cell.dot_color) = (0, color) }
   cell.dots |= glyphs.dot(index(within.x * 2.0, 1), index(within.y * 4.0, 3))
-  cell.dot_color = color
 }
 
 // Writes a name on whatever is painted here, unless it would cover an edge. A rig hides it.

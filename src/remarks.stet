@@ -88,7 +88,7 @@ fn obstacle_name(depot: Depot, contact: Contact) -> Str {
   depot.obstacles[contact.obstacle].kind.title
 }
 
-fn unit_name(unit: Size) -> Text {
+pub fn unit_name(unit: Size) -> Text {
   if unit == 0 { "The truck" } else { "Trailer {unit}" }
 }
 

@@ -6,7 +6,7 @@ test "a jackknife begins where the hitch leaves straight" {
   drive(edit attempt, :backward, 0, 50)
   drive(edit attempt, :backward, 4, 500)
   expect attempt.status() is :crashed(:jackknife(1))
-  expect fold_began(attempt.history, 1) == 57
+  expect origin(attempt.history, 1) == Origin { moment: 57, trailer: 1 }
 }
 
 test "a bend that was being mended isn't where the jackknife began" {
@@ -15,7 +15,30 @@ test "a bend that was being mended isn't where the jackknife began" {
   drive(edit attempt, :backward, -8, 5)
   drive(edit attempt, :backward, 0, 500)
   expect attempt.status() is :crashed(:jackknife(1))
-  expect fold_began(attempt.history, 1) == 35
+  expect origin(attempt.history, 1) == Origin { moment: 35, trailer: 1 }
+}
+
+test "a jackknife at the second hitch is traced to the first, which threw it" {
+  var attempt = Attempt.new(yard(2))
+  drive(edit attempt, :backward, 0, 50)
+  drive(edit attempt, :backward, 4, 40)
+  while attempt.status() is :driving {
+    drive(edit attempt, :backward, if attempt.rig().hitch_degrees(1) < -40.0 { -8 } else { 0 }, 1)
+  }
+
+  expect attempt.status() is :crashed(:jackknife(2))
+  expect origin(attempt.history, 2) == Origin { moment: 57, trailer: 1 }
+}
+
+test "a hitch that folds by itself takes the blame" {
+  var attempt = Attempt.new(yard(2))
+  drive(edit attempt, :forward, 0, 300)
+  drive(edit attempt, :backward, 2, 10)
+  while attempt.status() is :driving {
+    drive(edit attempt, :backward, attempt.rig().hitch_degrees(1).round().to_int_clamped(-8, 8), 1)
+  }
+
+  expect attempt.status() is :crashed(:jackknife(2)) and origin(attempt.history, 2).trailer == 2
 }
 
 test "playing from the end starts over, and stops at the end" {

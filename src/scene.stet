@@ -50,7 +50,7 @@ fn paint_obstacle(edit picture: Picture, obstacle: Obstacle) {
   picture.fill(shape, edge)
   picture.fill(shape, inside, inset: rim)
   (southwest, northeast) = shape.bounds()
-  ink: Paint = if inside is :mud { :cow } else { :mud }
+  ink: Paint = if inside is :mud | :fuel_red { :cow } else { :mud }
   picture.label(southwest.mix(northeast, 0.5), name, ink.rgb.color())
   if obstacle.kind is :cattle_pen and shape is :rectangle(pen) { paint_cattle(edit picture, pen) }
 }
@@ -70,9 +70,15 @@ fn paint_cattle(edit picture: Picture, pen: Rectangle) {
 
 // Lays the tracks of the whole history. Those up to `bright_until` are in their unit's color, and
 // the rest are faded into the dirt. The last trailer's go on top, since it leads the way in.
-pub fn paint_tracks(edit picture: Picture, history: History, bright_until: Size) {
+pub fn paint_tracks(
+  edit picture: Picture,
+  history: History,
+  bright_until: Size,
+  only_unit: Size? = none,
+) {
   for (snapshots, is_faded) in [(history[bright_until..], true), (history[..bright_until], false)] {
     for unit in 0..history[0].rig.axles.size {
+      if only_unit is some(chosen) and unit != chosen { continue }
       paint = unit_paint(unit)
       color = (if is_faded { blend([paint, :dirt]) } else { paint.rgb }).color()
       for snapshot in snapshots {

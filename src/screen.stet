@@ -1,9 +1,10 @@
 // What the screen shows: a heading, the map, the gauges, a remark and the keys.
 import extra/term_ui as ui
-import extra/tui { Frame, Style }
+import extra/tui { Color, Frame, Style }
 import ./app { App, star_row }
 import ./gauges
 import ./geometry { Point }
+import ./paint { unit_paint }
 import ./picture { Camera, Picture }
 import ./remarks { Remark, Tone }
 import ./rig { Notch, meters }
@@ -45,8 +46,9 @@ pub fn draw(app: App, keys: Str) {
 fn current_remark(app: App) -> Remark {
   attempt = app.attempt
   if app.moment() < attempt.now() {
-    if app.fold_began() == app.moment() {
-      return Remark { text: "{fold_mark} The jackknife began here.", tone: :warning }
+    if app.origin() is some(origin) and origin.moment == app.moment() {
+      text = "{fold_mark} The jackknife began here, at hitch {origin.trailer}."
+      return Remark { text, tone: :warning }
     }
 
     return remarks.about(:driving, attempt.history[app.moment()].rig, attempt.depot, false)
@@ -88,8 +90,14 @@ fn draw_timeline(edit frame: Frame, app: App) {
   last = app.attempt.now()
   title = " REPLAY {meters(app.moment()).pad_start(meters(last).size)} of {meters(last)} "
   frame.put(0, 0, title, Style { bold: true, reverse: true })
+  (tracks, color): (Text, Color) = match app.replay?.only_unit {
+    none => ("All tracks", :usual)
+    some(unit) => (remarks.unit_name(unit), unit_paint(unit).rgb.color())
+  }
 
-  left = title.size + 1
+  frame.put(title.size + 1, 0, tracks, Style { color })
+
+  left = title.size + 12
   span = max(frame.columns - left - 2, 1)
   for column in 0..=span {
     current = app.attempt.history[column * last / span].rig
@@ -101,8 +109,8 @@ fn draw_timeline(edit frame: Frame, app: App) {
     frame.put(left + column, 0, "━", Style { color: gauges.danger_color(worst) })
   }
 
-  if app.fold_began() is some(began) {
-    frame.put(left + began * span / max(last, 1), 0, fold_mark, tone_style(:warning))
+  if app.origin() is some(origin) {
+    frame.put(left + origin.moment * span / max(last, 1), 0, fold_mark, tone_style(:warning))
   }
 
   frame.put(left + app.moment() * span / max(last, 1), 0, "█", Style {})
@@ -129,13 +137,13 @@ fn draw_map(edit frame: Frame, app: App, remark: Remark) {
   var picture = Picture.new(camera)
   scene.paint_depot(edit picture, attempt.depot)
   bright_until = if app.replay is none { 0 } else { app.moment() }
-  scene.paint_tracks(edit picture, attempt.history, bright_until)
+  scene.paint_tracks(edit picture, attempt.history, bright_until, app.replay?.only_unit)
   if app.spotter is some(spotter) { scene.paint_route(edit picture, spotter.route) }
   scene.paint_rig(edit picture, attempt.history[app.moment()].rig)
   picture.draw(edit frame)
 
-  if attempt.status() is :crashed(crash) and app.fold_began() is some(began) {
-    hitch = crash.spot(attempt.history[began].rig, attempt.depot)
+  if app.origin() is some(origin) {
+    hitch = attempt.history[origin.moment].rig.hitch(origin.trailer)
     mark(edit frame, camera, hitch, fold_mark, :warning)
   }
 

@@ -71,7 +71,7 @@ fn drive(edit app: App) {
 
 // Handles the keys of a replay, and returns the line that lists them.
 fn review(edit app: App) -> Text {
-  began = app.fold_began()
+  began = app.origin()?.moment
   if edit app.replay is some(replay) {
     history = app.attempt.history
     if is_pressed('a', :left) { replay.wind(-steps_per_meter, history) }
@@ -81,6 +81,7 @@ fn review(edit app: App) -> Text {
     if ui.is_pressed(:home) { replay.wind(-history.size, history) }
     if ui.is_pressed(:end) { replay.wind(history.size, history) }
     if began is some(moment) and is_pressed('j') { replay.wind(moment - replay.moment, history) }
+    if is_pressed('t') { replay.next_tracks(app.attempt.depot.trailers) }
     if ui.is_pressed(:char(' ')) { replay.toggle(history) }
     if replay.is_playing and ui.every("play", replay_step_time) { replay.advance(history) }
   }
@@ -88,7 +89,7 @@ fn review(edit app: App) -> Text {
   if ui.is_pressed(:enter) { app.take_over() }
   if is_pressed('r', :escape) { app.close_replay() }
 
-  jump = if began is none { "" } else { "J jackknife  " }
+  jump = if began is none { "" } else { "J cause  " }
   enter = if app.can_take_over() { "Enter take over  " } else { "" }
-  "←→ wind  ↓↑ inch  Space play  {jump}{enter}Esc back"
+  "←→ wind  ↓↑ inch  Space play  T tracks  {jump}{enter}Esc back"
 }

@@ -1,6 +1,8 @@
 // A Session runs the view with no terminal.
 import extra/tui { Frame }
 import ./depots
+import ./fixtures
+import ./paint { unit_paint }
 import ./scene
 
 const left = "\x1b[D"
@@ -219,4 +221,31 @@ test "any keys, at any size, leave a game that can be drawn" (choices: List<u8>,
     game.wait(choice % 4)
     expect game.app.moment() <= game.app.attempt.now()
   }
+}
+
+// Returns the units whose color is on a line of Braille dots.
+fn Game.units_with_tracks(edit self) -> List<Size> {
+  lines = @frame()
+    .runs()
+    .flat_map(row => row)
+    .filter(run => { run.text.char_list().count(char => char is '⠁'..='⣿') > 2 })
+  units: List<Size> = [0, 1, 2, 3]
+  units.filter(unit => lines.any(run => run.style.color == unit_paint(unit).rgb.color()))
+}
+
+test "T shows one unit's tracks at a time" {
+  var game = Game.new(160, 48)
+  game.app.start(5)
+  for leg in reverse depots.all[5].way_out {
+    fixtures.drive(edit game.app.attempt, :backward, leg.wheel, leg.meters * 10)
+  }
+
+  game.press("r")
+  for unit in [1, 2, 3, 0] {
+    game.press("t")
+    expect game.units_with_tracks() == [unit]
+  }
+
+  game.press("t")
+  expect game.shows("All tracks") and game.units_with_tracks().size > 1
 }
