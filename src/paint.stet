@@ -1,4 +1,5 @@
 // The colors of the outback.
+import colors { ColorSupport }
 import extra/tui { Color }
 
 pub data Rgb { red: u8, green: u8, blue: u8 }
@@ -15,17 +16,17 @@ pub type Layer = ground | scenery | rig
 pub table Paint | layer: Layer | rgb: Rgb {
   dirt          | :ground      | rgb(0x64_2c_18)
   bay           | :ground      | rgb(0x3a_3a_3e)
-  scrub         | :scenery     | rgb(0x4a_4a_24)
+  scrub         | :scenery     | rgb(0x54_5c_20)
   timber        | :scenery     | rgb(0xb8_98_68)
-  mud           | :scenery     | rgb(0x40_30_1c)
+  mud           | :scenery     | rgb(0x78_64_28)
   cow           | :scenery     | rgb(0xe0_d0_b8)
   iron          | :scenery     | rgb(0xa4_ac_b0)
   dark_iron     | :scenery     | rgb(0x80_88_90)
-  fuel_red      | :scenery     | rgb(0xc0_30_28)
+  diesel        | :scenery     | rgb(0x18_80_70)
   water         | :scenery     | rgb(0x38_70_a0)
   straw         | :scenery     | rgb(0xc8_a8_48)
   leaves        | :scenery     | rgb(0x68_88_58)
-  stone         | :scenery     | rgb(0xb0_70_48)
+  stone         | :scenery     | rgb(0xb0_a0_88)
   drawbar       | :rig         | rgb(0xd0_d0_d0)
   truck         | :rig         | rgb(0xf8_f8_f0)
   windscreen    | :rig         | rgb(0x30_58_88)
@@ -53,4 +54,15 @@ pub fn blend(paints: [Paint]) -> Rgb {
   }
 }
 
-expect blend([:truck, :mud]) == rgb(0x9c_94_86)
+expect blend([:truck, :mud]) == rgb(0xb8_ae_8c)
+
+test "nothing solid looks like the ground, even on a terminal with few colors" {
+  palette = each(ColorSupport.ansi16, :ansi256)
+  swatches = Paint.all.map(paint => {
+    tui.format_runs([tui.Run { text: "#", style: tui.Style { color: paint.rgb.color() } }], palette)
+  })
+
+  for ground in [Paint.dirt, :bay] {
+    expect Paint.all.filter(paint => swatches[Int(paint)] == swatches[Int(ground)]) == [ground]
+  }
+}

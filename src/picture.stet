@@ -132,6 +132,12 @@ fn Cell.look(self) -> (Char, Style) {
     }
   }
 
+  // With no colors only the ink shows, so in a solid cell it takes the larger share.
+  if is_one_layer and top.layer is not :ground and ink.size < rest.size {
+    mask = ~mask
+    swap(edit ink, edit rest)
+  }
+
   glyph = if is_one_layer { glyphs.nearest_block(mask) } else { glyphs.nearest(mask) }
   style = Style {
     color: blend(ink).color(),

@@ -38,7 +38,7 @@ fn paint_obstacle(edit picture: Picture, obstacle: Obstacle) {
     :fence => return
     :shed => (:dark_iron, :iron, "SHED")
     :dock => (:timber, :timber, "")
-    :fuel_tank => (:iron, :fuel_red, "FUEL")
+    :fuel_tank => (:iron, :diesel, "FUEL")
     :water_tank => (:iron, :water, "TANK")
     :cattle_pen => (:timber, :mud, "CATTLE")
     :hay => (:timber, :straw, "HAY")
@@ -50,17 +50,18 @@ fn paint_obstacle(edit picture: Picture, obstacle: Obstacle) {
   picture.fill(shape, edge)
   picture.fill(shape, inside, inset: rim)
   (southwest, northeast) = shape.bounds()
-  ink: Paint = if inside is :mud | :fuel_red { :cow } else { :mud }
-  picture.label(southwest.mix(northeast, 0.5), name, ink.rgb.color())
+  ink: u8 = if inside is :mud | :diesel | :water { 255 } else { 0 }
+  picture.label(southwest.mix(northeast, 0.5), name, :rgb(ink, ink, ink))
   if obstacle.kind is :cattle_pen and shape is :rectangle(pen) { paint_cattle(edit picture, pen) }
 }
 
-// Scatters a herd over the pen by steps that don't repeat, so that it looks the same each time.
+// Spreads a herd along the pen. The steps don't repeat, so it looks scattered but stays still.
 fn paint_cattle(edit picture: Picture, pen: Rectangle) {
-  for cow in 0..(pen.length * pen.width / 24.0).to_int_clamped(1) {
-    ahead = ((F64(cow) * 0.7549 + 0.5).floor_mod(1.0) - 0.5) * (pen.length - 5.0)
-    left = ((F64(cow) * 0.5698 + 0.5).floor_mod(1.0) - 0.5) * (pen.width - 5.0)
-    if ahead.abs() < 5.5 and left.abs() < 3.0 { continue }  // This leaves room for the name.
+  herd = (pen.length / 2.6).to_int_clamped(1)
+  for cow in 0..herd {
+    ahead = ((F64(cow) + 0.5) / F64(herd) - 0.5) * (pen.length - 3.0)
+    left = ((F64(cow) * 0.618).floor_mod(1.0) - 0.5) * (pen.width - 4.4)
+    if ahead.abs() < 4.8 and left.abs() < 3.0 { continue }  // This leaves room for the name.
 
     middle = Pose { ..pen.middle, at: pen.middle.offset(ahead, left) }.turned(F64(cow) * 2.4)
     picture.fill(:rectangle(Rectangle { middle, length: 1.8, width: 0.9 }), :cow)
