@@ -1,5 +1,6 @@
 // A Session runs the view with no terminal.
 import extra/tui { Frame }
+import ./attempt
 import ./depots
 import ./fixtures
 import ./paint { unit_paint }
@@ -248,4 +249,16 @@ test "T shows one unit's tracks at a time" {
 
   game.press("t")
   expect game.shows("All tracks") and game.units_with_tracks().size > 1
+}
+
+test "an hour of driving in circles can be replayed from its start" {
+  set_time_limit(120s)
+  var game = Game.new()
+  game.app.attempt = attempt.Attempt.new(fixtures.yard(3))
+  fixtures.drive(edit game.app.attempt, :forward, -3, 120)
+  fixtures.drive(edit game.app.attempt, :forward, 3, 89_880)
+  expect game.app.attempt.status() is :driving
+  expect game.app.attempt.rig().axles.all(axle => axle.facing.length().is_near(1.0, 1e-9))
+  game.press("r\x1b[H")
+  expect game.shows("0.0 m of 9000.0 m")
 }
