@@ -11,3 +11,14 @@
 4. What I see is what's judged. Nothing solid is hidden, and nothing is drawn where it isn't.
 5. Every depot can be finished with its own rig, by the keys that I have.
 6. A replay shows what really happened, and taking over puts me exactly where I was at that moment.
+
+## Other rules
+- The rig backs at 1 m/s and pulls forward at 2.5 m/s, in steps of 10 cm. It starts and stops at once, and the wheel turns in notches of 5°, up to 40°.
+- A crash is judged after each step, so a jackknifed hitch may read a few degrees past 75°.
+- The fence is solid. The bay's edge is only paint.
+- A jackknife began at the last moment when its hitch was within 5° of straight or wasn't folding further. If the hitch in front was already folding then, it's traced back through that one in the same way.
+- The moment of a crash can't be taken over. Taking over forgets the tracks after that moment.
+- The replay can be opened at any time. Coming back from it, or from the menu, leaves the rig stopped, which parks it if it's in the bay.
+- A gap of under 1 m gets a warning, unless the spotter is talking.
+- The spotter knows one way into each depot, and gives up on a rig that can neither back in by it nor pull forward.
+- Every depot is open from the start. Stars last until the program ends, and nothing is saved.
