@@ -1,6 +1,7 @@
 // A Session runs the view with no terminal.
 import extra/tui { Frame }
 import ./attempt
+import ./depot
 import ./depots
 import ./fixtures
 import ./paint { unit_paint }
@@ -261,4 +262,28 @@ test "an hour of driving in circles can be replayed from its start" {
   expect game.app.attempt.rig().axles.all(axle => axle.facing.length().is_near(1.0, 1e-9))
   game.press("r\x1b[H")
   expect game.shows("0.0 m of 9000.0 m")
+}
+
+test "a corner is marked as it comes close, and again when it scrapes" {
+  var game = Game.new()
+  game.app.attempt = attempt.Attempt.new(fixtures.yard(1, [depot.round(:tree, 22.0, 27.2, 1.0)]))
+  camera = scene.overview(game.app.attempt.depot, 80, 19)
+  game.press(down)
+  game.wait(30)
+  expect game.shows("Trailer 1's rear left corner is 0.78 m from the gum tree.")
+  expect game.find_mark('!') == camera.cell_at(game.app.attempt.rig().body(1).corner(:rear_left))
+  game.wait(30)
+  expect game.shows("SCRAPE! Trailer 1's rear left corner hit the gum tree.")
+  expect game.find_mark('X') == camera.cell_at(game.app.attempt.rig().body(1).corner(:rear_left))
+}
+
+test "the spotter talks a badly bent road train out and back in" {
+  var game = Game.new(80, 8)
+  game.app.start(6)
+  game.press("aa{down}")
+  game.wait(70)
+  game.press("h")
+  expect game.shows("Pull forward")
+  game.obey_spotter()
+  expect game.shows("PARKED!")
 }
