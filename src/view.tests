@@ -1,45 +1,9 @@
-// A Session runs the view with no terminal.
-import extra/tui { Frame }
-import ./attempt
 import ./depot
 import ./depots
 import ./fixtures
 import ./paint { unit_paint }
+import ./player { Game, down, left, right, up }
 import ./scene
-
-const left = "\x1b[D"
-const right = "\x1b[C"
-const up = "\x1b[A"
-const down = "\x1b[B"
-
-type Game { app: App, session: ui.Session }
-
-fn Game.new(columns: Int = 80, rows: Int = 24) -> Game {
-  var game = Game { app: App.new(), session: ui.Session.new((columns, rows)) }
-  _ = game.frame()
-  game.press("\r")
-  game
-}
-
-fn Game.frame(edit self) -> Frame {
-  edit app = @app
-  @session.render((edit provider) => with ui.View = edit provider { show(edit app) })
-}
-
-fn Game.shows(edit self, text: Str) -> Bool { @frame().text().contains(text) }
-
-fn Game.press(edit self, keys: Str) {
-  @session.send_keys(keys, uses_alt: false)
-  _ = @frame()
-}
-
-// Lets the timer fire this many times, if one is running.
-fn Game.wait(edit self, beats: Int) {
-  for _ in 0..beats {
-    @session.advance(@session.next_timeout() else return)
-    _ = @frame()
-  }
-}
 
 test "arrows and letters steer" {
   var game = Game.new()
@@ -254,8 +218,7 @@ test "T shows one unit's tracks at a time" {
 
 test "an hour of driving in circles can be replayed from its start" {
   set_time_limit(120s)
-  var game = Game.new()
-  game.app.attempt = attempt.Attempt.new(fixtures.yard(3))
+  var game = Game.at(fixtures.yard(3))
   fixtures.drive(edit game.app.attempt, :forward, -3, 120)
   fixtures.drive(edit game.app.attempt, :forward, 3, 89_880)
   expect game.app.attempt.status() is :driving
@@ -265,8 +228,7 @@ test "an hour of driving in circles can be replayed from its start" {
 }
 
 test "a corner is marked as it comes close, and again when it scrapes" {
-  var game = Game.new()
-  game.app.attempt = attempt.Attempt.new(fixtures.yard(1, [depot.round(:tree, 22.0, 27.2, 1.0)]))
+  var game = Game.at(fixtures.yard(1, [depot.round(:tree, 22.0, 27.2, 1.0)]))
   camera = scene.overview(game.app.attempt.depot, 80, 19)
   game.press(down)
   game.wait(30)

@@ -1,0 +1,48 @@
+// Plays the game by its keys, for the other tests. A Session runs the view with no terminal.
+import extra/term_ui as ui
+import extra/tui { Frame }
+import ./app { App }
+import ./attempt { Attempt }
+import ./depot { Depot }
+import ./view
+
+pub const left = "\x1b[D"
+pub const right = "\x1b[C"
+pub const up = "\x1b[A"
+pub const down = "\x1b[B"
+
+pub data Game { app: App, session: ui.Session }
+
+// Starts the first job.
+pub fn Game.new(columns: Int = 80, rows: Int = 24) -> Game {
+  var game = Game { app: App.new(), session: ui.Session.new((columns, rows)) }
+  _ = game.frame()
+  game.press("\r")
+  game
+}
+
+pub fn Game.at(take place: Depot, columns: Int = 80, rows: Int = 24) -> Game {
+  var game = Game.new(columns, rows)
+  game.app.attempt = Attempt.new(place)
+  game
+}
+
+pub fn Game.frame(edit self) -> Frame {
+  edit app = @app
+  @session.render((edit provider) => with ui.View = edit provider { view.show(edit app) })
+}
+
+pub fn Game.shows(edit self, text: Str) -> Bool { @frame().text().contains(text) }
+
+pub fn Game.press(edit self, keys: Str) {
+  @session.send_keys(keys, uses_alt: false)
+  _ = @frame()
+}
+
+// Lets the timer fire this many times, if one is running.
+pub fn Game.wait(edit self, beats: Int) {
+  for _ in 0..beats {
+    @session.advance(@session.next_timeout() else return)
+    _ = @frame()
+  }
+}
