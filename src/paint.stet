@@ -56,6 +56,11 @@ pub fn blend(paints: [Paint]) -> Rgb {
 
 expect blend([:truck, :mud]) == rgb(0xb8_ae_8c)
 
+test "the bay is gray, as the instructions say" {
+  Rgb { red, green, blue } = Paint.bay.rgb
+  expect max(red, max(green, blue)) - min(red, min(green, blue)) < 10
+}
+
 test "nothing solid looks like the ground, even on a terminal with few colors" {
   palette = each(ColorSupport.ansi16, :ansi256)
   swatches = Paint.all.map(paint => {

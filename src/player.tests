@@ -4,6 +4,7 @@ import extra/tui { Frame }
 import ./app { App }
 import ./attempt { Attempt }
 import ./depot { Depot }
+import ./sight { Cell }
 import ./view
 
 pub const left = "\x1b[D"
@@ -45,4 +46,10 @@ pub fn Game.wait(edit self, beats: Int) {
     @session.advance(@session.next_timeout() else return)
     _ = @frame()
   }
+}
+
+// The map has the heading above it, and the gauges, the remark and the keys below.
+pub fn Game.map(edit self) -> List<List<Cell>> {
+  screen = sight.cells(@frame())
+  copy screen[1..screen.size - 4]
 }

@@ -1,0 +1,145 @@
+// Reads a drawn map back as a player would see it, and compares it with what the judge goes by.
+// It knows nothing of how the map was painted.
+import extra/tui { Color, Frame, Style }
+import ./depot { Depot }
+import ./fixtures { pose }
+import ./geometry { Point, Rectangle, Shape }
+import ./paint { Layer, Paint, unit_paint }
+import ./picture { Camera }
+import ./rig { Part, Rig }
+
+pub data Cell { char: Char, style: Style }
+
+pub fn cells(frame: Frame) -> List<List<Cell>> {
+  frame.runs().map(runs => {
+    runs.flat_map(run => run.text.char_list().map(char => Cell { char, style: run.style }))
+  })
+}
+
+// Returns whether a character has ink at a place in its cell, from (0, 0) at the top left to
+// (1, 1). This goes by Unicode's names for them, and not by the table that chose them.
+fn has_ink(char: Char, x: F64, y: F64) -> Bool {
+  code = Int(char)
+  match char {
+    '▁'..='█' => 1.0 - y < F64(code - 0x2580) / 8.0
+    '▉'..='▏' => x < F64(0x2590 - code) / 8.0
+    '▖' => x < 0.5 and y > 0.5
+    '▗' => x > 0.5 and y > 0.5
+    '▘' => x < 0.5 and y < 0.5
+    '▝' => x > 0.5 and y < 0.5
+    '▚' => (x < 0.5) == (y < 0.5)
+    '\u{2800}'..='⣿' => {
+      order = if x < 0.5 { [0, 1, 2, 6] } else { [3, 4, 5, 7] }
+      ((code >> order[(y * 4.0).to_int_clamped(0, 3)]) & 1) == 1
+    }
+    else => false
+  }
+}
+
+fn Cell.is_mark(self) -> Bool { @char is 'X' | '!' | '◆' }
+
+type Thing = dirt | bay | obstacle | part(Part)
+
+table layer(thing: Thing) -> Layer {
+  :dirt or :bay => :ground
+  :obstacle     => :scenery
+  :part(_)      => :rig
+}
+
+fn colors_of(layer: Layer) -> List<Color> {
+  Paint.all.filter(paint => paint.layer == layer).map(paint => paint.rgb.color())
+}
+
+const ground_colors = colors_of(:ground)
+const scenery_colors = colors_of(:scenery)
+const rig_colors = colors_of(:rig)
+
+fn Thing.may_be(self, color: Color) -> Bool {
+  match self {
+    :dirt => color == Paint.dirt.rgb.color()
+    :bay => color == Paint.bay.rgb.color()
+    // Where the paints of one obstacle or of the truck share a cell, they're blended.
+    :obstacle => not ground_colors.has(color) and not rig_colors.has(color)
+    :part(:body(0)) => not ground_colors.has(color) and not scenery_colors.has(color)
+    :part(:body(trailer)) => color == unit_paint(trailer).rgb.color()
+    :part(:drawbar(_)) => color == Paint.drawbar.rgb.color()
+  }
+}
+
+// Lists what the judge knows of, from the lowest to the highest.
+fn things(current: Rig, place: Depot) -> List<(Thing, Shape)> {
+  bay: List<(Thing, Shape)> = [(:bay, :rectangle(place.bay))]
+  bay
+    + place.obstacles.map(obstacle => (Thing.obstacle, obstacle.shape))
+    + current.parts().map(part => (Thing.part(part), Shape.rectangle(current.outline(part))))
+}
+
+// Asks the judge's own test what a speck at this place would touch.
+fn thing_at(spot: Point, nearby: [(Thing, Shape)]) -> Thing {
+  speck = Rectangle { middle: pose(spot.x, spot.y), length: 0.0, width: 0.0 }
+  nearby.last_where(((_, shape)) => speck.touches(shape))?.0 else :dirt
+}
+
+// What's really at one place in a cell, and what the cell shows there.
+data Sample { thing: Thing, is_inked: Bool, color: Color }
+
+// Just under a third of a cell's 32 samples.
+const tolerance = 10
+
+fn Cell.is_true_to(self, samples: [Sample]) -> Bool {
+  top = samples.max_by(sample => Int(layer(sample.thing)))?.thing else panic("there are 32")
+  on_top = samples.filter(sample => layer(sample.thing) == layer(top))
+  is_one_thing = on_top.all(sample => sample.thing == top)
+
+  // Tracks and names are written on the ground, so only its background has to be right.
+  if layer(top) is :ground {
+    if is_one_thing { return not @style.reverse and top.may_be(@style.background) }
+    return samples.all(sample => ground_colors.has(sample.color))
+      and samples.count(sample => not sample.thing.may_be(sample.color)) <= tolerance
+  }
+
+  if on_top.size == samples.size {
+    if is_one_thing and not samples.all(sample => top.may_be(sample.color)) { return false }
+    return not ground_colors.has(@style.color) and not ground_colors.has(@style.background)
+  }
+
+  // At an edge, the ink is the outline of what's on top, and has its color however little shows.
+  samples.count(sample => sample.is_inked != (layer(sample.thing) == layer(top))) <= tolerance
+    and @style.color is not :usual
+    and not ground_colors.has(@style.color)
+    and (not is_one_thing or top.may_be(@style.color))
+}
+
+// Returns the column and row of each cell that doesn't show what's there, apart from the marks.
+pub fn misdrawn(
+  map: [List<Cell>],
+  camera: Camera,
+  current: Rig,
+  place: Depot,
+) -> List<(Size, Size)> {
+  require map.size == camera.rows, map.all(row => row.size == camera.columns)
+
+  (everything, scale) = (things(current, place), camera.meters_per_column)
+  var wrong = List<(Size, Size)>()
+  for row, line in map {
+    for column, cell in line {
+      if cell.is_mark() { continue }
+      middle = camera.on_ground(F64(column) + 0.5, F64(row) + 0.5)
+      area = Rectangle { middle: pose(middle.x, middle.y), length: scale, width: 2.0 * scale }
+      nearby = everything.filter(((_, shape)) => area.touches(shape))
+      samples = List.filled_by(if nearby.is_empty() { 1 } else { 32 }, n => {
+        (x, y) = ((F64(n % 4) + 0.5) / 4.0, (F64(n / 4) + 0.5) / 8.0)
+        is_inked = has_ink(cell.char, x, y) != cell.style.reverse
+        Sample {
+          thing: thing_at(camera.on_ground(F64(column) + x, F64(row) + y), nearby),
+          is_inked,
+          color: if is_inked { cell.style.color } else { cell.style.background },
+        }
+      })
+
+      if not cell.is_true_to(samples) { wrong.push((column, row)) }
+    }
+  }
+
+  wrong
+}
