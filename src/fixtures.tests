@@ -34,3 +34,17 @@ pub fn drive(edit attempt: Attempt, gear: Gear, wheel: Notch, steps: Int) {
   attempt.shift(gear)
   for _ in 0..steps { attempt.roll() }
 }
+
+// Backs a road train into a bend for some steps, and then steers to hold hitch 1 at `degrees` until
+// it crashes. With a `side` of -1 it's all mirrored.
+pub fn crash_holding(degrees: F64, steps: Int, side: Notch = 1) -> Attempt {
+  var attempt = Attempt.new(yard(3))
+  drive(edit attempt, :forward, 0, 200)
+  drive(edit attempt, :backward, 2 * side, steps)
+  while attempt.status() is :driving {
+    error = attempt.rig().hitch_degrees(1) + degrees * F64(side)
+    drive(edit attempt, :backward, error.round().to_int_clamped(-8, 8), 1)
+  }
+
+  attempt
+}

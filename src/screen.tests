@@ -1,8 +1,9 @@
 // These tests play by the keys, and read back the screen that the player sees.
 import ./depot { Depot }
 import ./depots
-import ./fixtures { after }
-import ./player { Game, down }
+import ./fixtures { after, crash_holding, drive, yard }
+import ./geometry { Corner }
+import ./player { Game, down, up }
 import ./rig { Rig }
 import ./sight { misdrawn }
 
@@ -59,4 +60,88 @@ test "reading the map back notices a rig, a bay or an obstacle that isn't as it'
   extra = Depot { ..place, obstacles: place.obstacles + [depot.round(:rock, 30.0, 5.0, 0.3)] }
   fewer = Depot { ..place, obstacles: place.obstacles.filter(each => each.kind is not :ute) }
   for other in [wider, extra, fewer] { expect misdrawn(map, camera, start, other) != [] }
+}
+
+// Expects this mark at this place on the map, and nowhere else.
+fn Game.expect_mark(edit self, mark: Char, spot: Point) {
+  cell = @overview(@app.attempt.depot).cell_at(spot) else panic("it's out of view")
+  expect sight.find_all(@map(), mark) == [cell]
+}
+
+// A hitch is in the middle of the bumper of the unit that tows it.
+fn coupling(current: Rig, hitch: Size) -> Point {
+  tower = current.body(hitch - 1)
+  tower.corner(:rear_left).mix(tower.corner(:rear_right), 0.5)
+}
+
+test "whichever hitch jackknifes, to either side, it alone is named, marked and lit up" {
+  (hitch, held) = each((1, 90.0), (2, 20.0), (3, 0.0))
+  var game = Game.new()
+  game.app.attempt = crash_holding(held, 10, side: each(1, -1))
+  wreck = copy game.app.attempt.rig()
+  expect wreck.hitch_degrees(hitch).abs() >= 75.0
+  expect game.shows("JACKKNIFE at hitch {hitch}!")
+  game.expect_mark('X', coupling(wreck, hitch))
+  game.expect_map(wreck, yard(3))
+
+  lit = game.frame().runs()[20].filter(run => run.style.reverse)
+  expect lit.size == 1 and lit[0].text.contains("Hitch {hitch} 7")
+
+  game.press("z")
+  expect sight.find_all(game.map(), 'X') == [(40, 9)]
+}
+
+test "whichever hitch a jackknife began at, J finds it and it's marked where it was then" {
+  (began, steps) = each((1, 60), (2, 30), (3, 10))
+  var game = Game.new()
+  game.app.attempt = crash_holding(0.0, steps)
+  expect game.shows("JACKKNIFE at hitch 3!")
+  game.press("rj")
+  expect game.shows("The jackknife began here, at hitch {began}.")
+
+  (history, moment) = (game.app.attempt.history, game.app.moment())
+  expect history[moment].rig.hitch_degrees(began).abs() <= 5.0
+  expect history[moment + 1].rig.hitch_degrees(began).abs() > 5.0
+  game.expect_mark('◆', coupling(history[moment].rig, began))
+}
+
+test "whichever corner of whichever unit scrapes, it's named and marked" {
+  (unit, corner) = (each(0..=3), each(Corner.all))
+
+  // A post stands just beyond the corner, and a step toward it is enough.
+  start = yard(3).start()
+  post = start.body(unit).corner(corner) + geometry.point(0.15 * corner.ahead, 0.02 * corner.left)
+  var game = Game.at(yard(3, [depot.round(:tree, post.x, post.y, 0.1)]))
+  expect sight.find_all(game.map(), 'X') == []
+  game.press(if corner.ahead > 0.0 { up } else { down })
+  game.wait(5)
+
+  name = ["The truck", "Trailer 1", "Trailer 2", "Trailer 3"][unit]
+  expect game.shows("SCRAPE! {name}'s {corner.name.replace("_", " ")} corner hit the gum tree.")
+  expect game.app.attempt.now() == 1
+  game.expect_mark('X', game.app.attempt.rig().body(unit).corner(corner))
+}
+
+test "a drawbar that scrapes is named and marked" {
+  trailer = each(1..=3)
+  post = coupling(yard(3).start(), trailer) + geometry.point(-0.6, 0.3)
+  var game = Game.at(yard(3, [depot.round(:rock, post.x, post.y, 0.1)]))
+  expect game.shows("SCRAPE! Trailer {trailer}'s drawbar hit the rocks.")
+  game.expect_mark('X', post - geometry.point(0.0, 0.05))
+}
+
+test "a rig that stops with a corner off the gray isn't parked, and the corner is marked" {
+  (steps, unit, corner) = each((184, 0, Corner.front_left), (216, 3, Corner.rear_right))
+  var game = Game.at(yard(3))
+  drive(edit game.app.attempt, :backward, 0, steps)
+  game.press(" ")
+  expect game.shows("is outside the bay") and not game.shows("PARKED")
+  game.expect_mark('!', game.app.attempt.rig().body(unit).corner(corner))
+
+  // It's only 10 cm out.
+  game.press(if unit == 0 { down } else { up })
+  game.wait(2)
+  game.press(" ")
+  expect game.shows("PARKED!") and sight.find_all(game.map(), '!') == []
+  game.expect_map(game.app.attempt.rig(), yard(3))
 }

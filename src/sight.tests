@@ -38,6 +38,18 @@ fn has_ink(char: Char, x: F64, y: F64) -> Bool {
 
 fn Cell.is_mark(self) -> Bool { @char is 'X' | '!' | '◆' }
 
+// Returns the column and row of each cell that has this mark.
+pub fn find_all(map: [List<Cell>], mark: Char) -> List<(Size, Size)> {
+  var found = List<(Size, Size)>()
+  for row, line in map {
+    for column, cell in line {
+      if cell.char == mark { found.push((column, row)) }
+    }
+  }
+
+  found
+}
+
 type Thing = dirt | bay | obstacle | part(Part)
 
 table layer(thing: Thing) -> Layer {

@@ -4,6 +4,7 @@ import ./fixtures
 import ./paint { unit_paint }
 import ./player { Game, down, left, right, up }
 import ./scene
+import ./sight
 
 test "arrows and letters steer" {
   var game = Game.new()
@@ -33,14 +34,7 @@ test "any size of terminal can be drawn on" {
 }
 
 // Returns the column and row of the map at which this mark is drawn.
-fn Game.find_mark(edit self, mark: Char) -> (Size, Size)? {
-  lines = @frame().text().lines().map(line => line.char_list())
-  for row, line in lines[1..20] {
-    if line.find(mark) is some(column) { return (column, row) }
-  }
-
-  none
-}
+fn Game.find_mark(edit self, mark: Char) -> (Size, Size)? { sight.find_all(@map(), mark).first() }
 
 test "a jackknife is announced, and its hitch is marked on the map" {
   var game = jackknifed()
