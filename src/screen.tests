@@ -3,8 +3,8 @@ import ./depot { Depot }
 import ./depots
 import ./fixtures { after, crash_holding, drive, yard }
 import ./geometry { Corner }
-import ./player { Game, down, up }
-import ./rig { Rig }
+import ./player { Game, down, left, right, up }
+import ./rig { Gear, Rig }
 import ./sight { misdrawn }
 
 fn Game.at_job(job: Size, columns: Int = 80, rows: Int = 24) -> Game {
@@ -144,4 +144,115 @@ test "a rig that stops with a corner off the gray isn't parked, and the corner i
   game.press(" ")
   expect game.shows("PARKED!") and sight.find_all(game.map(), '!') == []
   game.expect_map(game.app.attempt.rig(), yard(3))
+}
+
+// Expects the gauges to be for this rig and this wheel, and their titles to say so.
+fn Game.expect_gauges(edit self, current: Rig, wheel: Notch) {
+  screen = @frame()
+  var expected = Frame.new((screen.columns, 2))
+  gauges.draw(edit expected, current, wheel)
+  expect sight.cells(screen)[screen.rows - 4..screen.rows - 2] == sight.cells(expected)[..]
+
+  titles = screen.text().lines()[screen.rows - 4].words().list().join(" ")
+  expect titles.contains("Wheel {5 * wheel.abs()}°")
+  for hitch in 1..=current.trailers() {
+    expect titles.contains("Hitch {hitch} {current.hitch_degrees(hitch).abs().floor()}°")
+  }
+}
+
+data Stretch { gear: Gear, wheel: Notch, steps: Size }
+
+// Each has another wheel, and the last one jackknifes The Last Job's rig.
+const bad_drive: [Stretch] = [
+  Stretch { gear: :backward, wheel: -1, steps: 30 },
+  Stretch { gear: :forward, wheel: 3, steps: 10 },
+  Stretch { gear: :backward, wheel: 8, steps: 48 },
+]
+
+// Plays `bad_drive`, and returns the rig and the wheel at each moment, as worked out here.
+fn Game.drive_badly(edit self) -> List<(Rig, Notch)> {
+  var moments: List<(Rig, Notch)> = [(depots.all[6].start(), 0)]
+  for Stretch { gear, wheel, steps } in bad_drive {
+    turns = (if wheel > 0 { left } else { right }).repeat(wheel.abs())
+    @press("c" + turns + if gear is :forward { up } else { down })
+    @wait(steps)
+    for _ in 0..steps {
+      moments.push((moments[moments.size - 1].0.rolled(gear, wheel), wheel))
+    }
+  }
+
+  expect @shows("JACKKNIFE") and @shows(" {meters(moments.size - 1)} ")
+  moments
+}
+
+// Opens the replay, and inches forward from its start.
+fn Game.replay_at(edit self, moment: Size) { @press("r\x1b[H" + up.repeat(moment)) }
+
+test "the replay shows the rig and the gauges as they were at the chosen moment" {
+  var game = Game.at_job(6)
+  moments = game.drive_badly()
+  for moment in [0, 1, 30, 31, 41, 70, moments.size - 1] {
+    (then, wheel) = moments[moment]
+    game.replay_at(moment)
+    expect game.shows("REPLAY {meters(moment)} of {meters(moments.size - 1)}")
+    game.expect_map(then, depots.all[6])
+    game.expect_gauges(then, wheel)
+    is_crash = moment == moments.size - 1
+    expect sight.find_all(game.map(), 'X').size == Int(is_crash)
+
+    game.press("z")
+    camera = scene.close_up(depots.all[6], 80, 19, coupling(then, if is_crash { 1 } else { 3 }))
+    expect misdrawn(game.map(), camera, then, depots.all[6]) == []
+    game.press("zr")
+  }
+}
+
+test "taking over leaves the rig and the gauges just as the replay showed them" {
+  var game = Game.at_job(6)
+  moments = game.drive_badly()
+  moment = each(0, 31, moments.size - 2)
+  (then, wheel) = moments[moment]
+  game.replay_at(moment)
+  game.press("\r")
+  expect game.shows("STOPPED") and game.app.attempt.rig() == then
+  game.expect_map(then, depots.all[6])
+  game.expect_gauges(then, wheel)
+}
+
+test "the wheel gauge follows the keys before the rig has moved, but a replay's doesn't" {
+  var game = Game.at_job(6)
+  game.press("ddd")
+  game.expect_gauges(depots.all[6].start(), -3)
+  game.press("r")
+  game.expect_gauges(depots.all[6].start(), 0)
+}
+
+test "the replay warns of a close call just where the drive did" {
+  var game = Game.at(yard(1, [depot.round(:tree, 22.0, 27.2, 1.0)]))
+  game.press(down)
+  game.wait(30)
+  (warning, marks) = (copy game.frame().text().lines()[22], sight.find_all(game.map(), '!'))
+  game.wait(30)
+  game.replay_at(30)
+  expect warning.contains("0.78 m") and game.shows(warning)
+  expect sight.find_all(game.map(), '!') == marks
+  game.press("\x1b[H")
+  expect game.shows("Wind to any moment") and sight.find_all(game.map(), '!') == []
+}
+
+test "the timeline has the chosen moment on it, and the color of the most bent hitch" {
+  var game = Game.new()
+  game.app.attempt = crash_holding(0.0, 10)
+  last = game.app.attempt.now()
+  for moment in [0, last / 3, last] {
+    game.replay_at(moment)
+    bar = sight.cells(game.frame())[0].filter(cell => cell.char is '━' | '█' | '◆')
+    expect bar.find_where(cell => cell.char == '█') == moment * (bar.size - 1) / last
+
+    // Hitch 1 stays nearly straight, while hitch 3 folds.
+    var colors = bar.filter(cell => cell.char == '━').map(cell => cell.style.color)
+    colors.dedup()
+    expect colors == [:green, :yellow, :red]
+    game.press("r")
+  }
 }
