@@ -138,7 +138,12 @@ fn draw_map(edit frame: Frame, app: App, remark: Remark) {
   scene.paint_depot(edit picture, attempt.depot)
   bright_until = if app.replay is none { 0 } else { app.moment() }
   scene.paint_tracks(edit picture, attempt.history, bright_until, app.replay?.only_unit)
-  if app.spotter is some(spotter) { scene.paint_route(edit picture, spotter.route) }
+
+  // The route's dots would wipe out the tracks that a replay is there to show.
+  if app.replay is none and app.spotter is some(spotter) {
+    scene.paint_route(edit picture, spotter.route)
+  }
+
   scene.paint_rig(edit picture, attempt.history[app.moment()].rig)
   picture.draw(edit frame)
 

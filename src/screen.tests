@@ -1,4 +1,5 @@
 // These tests play by the keys, and read back the screen that the player sees.
+import ./attempt { Snapshot }
 import ./depot { Depot }
 import ./depots
 import ./fixtures { after, crash_holding, drive, yard }
@@ -185,8 +186,10 @@ fn Game.drive_badly(edit self) -> List<(Rig, Notch)> {
   moments
 }
 
-// Opens the replay, and inches forward from its start.
-fn Game.replay_at(edit self, moment: Size) { @press("r\x1b[H" + up.repeat(moment)) }
+// Opens the replay, and winds forward from its start.
+fn Game.replay_at(edit self, moment: Size) {
+  @press("r\x1b[H" + right.repeat(moment / 10) + up.repeat(moment % 10))
+}
 
 test "the replay shows the rig and the gauges as they were at the chosen moment" {
   var game = Game.at_job(6)
@@ -254,5 +257,87 @@ test "the timeline has the chosen moment on it, and the color of the most bent h
     colors.dedup()
     expect colors == [:green, :yellow, :red]
     game.press("r")
+  }
+}
+
+// A tire's passing over one of a cell's dots.
+data Tread { unit: Size, is_past: Bool, dot: Int }
+
+// Lists what has rolled over each cell. The tires are 1 m to each side of an axle's middle.
+fn treads(
+  history: [Snapshot],
+  chosen: Size,
+  units: [Size],
+  camera: Camera,
+) -> Map<(Size, Size), List<Tread>> {
+  var found = Map<(Size, Size), List<Tread>>()
+  for moment, snapshot in history {
+    for unit in units {
+      for side in [-1.0, 1.0] {
+        at = camera.on_screen(snapshot.rig.axles[unit].offset(0.0, side))
+        (x, y) = ((at.x * 2.0).floor().to_int_clamped(0), (at.y * 4.0).floor().to_int_clamped(0))
+        tread = Tread { unit, is_past: moment < chosen, dot: y % 4 * 2 + x % 2 }
+        found.get_or_insert((x / 2, y / 4), []).push(tread)
+      }
+    }
+  }
+
+  found
+}
+
+// Expects the dots on open dirt to be exactly the tracks of these units, in full color up to the
+// chosen moment. Where tracks share a cell, the past covers the future, and a trailer covers the
+// units in front of it.
+fn Game.expect_tracks(edit self, chosen: Size, units: [Size]) {
+  (place, history) = (copy @app.attempt.depot, copy @app.attempt.history)
+  camera = @overview(place)
+  all_treads = treads(history, chosen, units, camera)
+  var cells_with_tracks = 0
+  for row, line in @map() {
+    for column, cell in line {
+      if cell.is_mark() or not sight.is_all_dirt(camera, column, row, history[chosen].rig, place) {
+        continue
+      }
+
+      here = all_treads.get((column, row)) else {
+        expect cell.char == ' '
+        continue
+      }
+
+      top = here.max_by(tread => (tread.is_past, tread.unit)) else panic("it has a tread")
+      showing = here.filter(tread => tread.is_past == top.is_past and tread.unit == top.unit)
+      expect Set.of(cell.dots()) == Set.of(showing.map(tread => tread.dot))
+      own = unit_paint(top.unit)
+      expect cell.style.color
+        == (if top.is_past { own.rgb } else { paint.blend([own, :dirt]) }).color()
+      cells_with_tracks += 1
+    }
+  }
+
+  expect cells_with_tracks > 0
+}
+
+test "the replay's dots are just where the tires rolled, with or without the spotter" {
+  var game = Game.at_job(6, 160, 48)
+  game.press(each("", "h"))
+  for leg in reverse depots.all[6].way_out {
+    drive(edit game.app.attempt, :backward, leg.wheel, leg.meters * 10)
+  }
+
+  for chosen in [0, 250, game.app.attempt.now()] {
+    game.replay_at(chosen)
+    game.expect_tracks(chosen, [0, 1, 2, 3])
+    game.press("ttt")
+    game.expect_tracks(chosen, [3])
+    game.press("r")
+  }
+}
+
+test "the spotter's route is dotted while driving, and comes back after a replay" {
+  var game = Game.at_job(6)
+  for (key, is_dotted) in [("", false), ("h", true), ("r", false), ("r", true), ("h", false)] {
+    game.press(key)
+    dots = game.map().flat_map(row => row).count(cell => cell.style.color == :rgb(96, 255, 96))
+    expect (dots > 0) == is_dotted
   }
 }

@@ -36,7 +36,13 @@ fn has_ink(char: Char, x: F64, y: F64) -> Bool {
   }
 }
 
-fn Cell.is_mark(self) -> Bool { @char is 'X' | '!' | '◆' }
+// Returns which of a cell's 2 by 4 dots have ink, counting row by row.
+pub fn Cell.dots(self) -> List<Int> {
+  all: List<Int> = [0, 1, 2, 3, 4, 5, 6, 7]
+  all.filter(n => has_ink(@char, (F64(n % 2) + 0.5) / 2.0, (F64(n / 2) + 0.5) / 4.0))
+}
+
+pub fn Cell.is_mark(self) -> Bool { @char is 'X' | '!' | '◆' }
 
 // Returns the column and row of each cell that has this mark.
 pub fn find_all(map: [List<Cell>], mark: Char) -> List<(Size, Size)> {
@@ -92,6 +98,16 @@ fn thing_at(spot: Point, nearby: [(Thing, Shape)]) -> Thing {
   nearby.last_where(((_, shape)) => speck.touches(shape))?.0 else :dirt
 }
 
+fn ground_under(camera: Camera, column: Size, row: Size) -> Rectangle {
+  (middle, scale) = (camera.on_ground(F64(column) + 0.5, F64(row) + 0.5), camera.meters_per_column)
+  Rectangle { middle: pose(middle.x, middle.y), length: scale, width: 2.0 * scale }
+}
+
+pub fn is_all_dirt(camera: Camera, column: Size, row: Size, current: Rig, place: Depot) -> Bool {
+  area = ground_under(camera, column, row)
+  not things(current, place).any(((_, shape)) => area.touches(shape))
+}
+
 // What's really at one place in a cell, and what the cell shows there.
 data Sample { thing: Thing, is_inked: Bool, color: Color }
 
@@ -131,13 +147,12 @@ pub fn misdrawn(
 ) -> List<(Size, Size)> {
   require map.size == camera.rows, map.all(row => row.size == camera.columns)
 
-  (everything, scale) = (things(current, place), camera.meters_per_column)
+  everything = things(current, place)
   var wrong = List<(Size, Size)>()
   for row, line in map {
     for column, cell in line {
       if cell.is_mark() { continue }
-      middle = camera.on_ground(F64(column) + 0.5, F64(row) + 0.5)
-      area = Rectangle { middle: pose(middle.x, middle.y), length: scale, width: 2.0 * scale }
+      area = ground_under(camera, column, row)
       nearby = everything.filter(((_, shape)) => area.touches(shape))
       samples = List.filled_by(if nearby.is_empty() { 1 } else { 32 }, n => {
         (x, y) = ((F64(n % 4) + 0.5) / 4.0, (F64(n / 4) + 0.5) / 8.0)
