@@ -4,6 +4,10 @@ import extra/tui { Frame }
 import ./app { App }
 import ./attempt { Attempt }
 import ./depot { Depot }
+import ./gauges
+import ./picture { Camera }
+import ./rig { Notch, Rig }
+import ./scene
 import ./sight { Cell }
 import ./view
 
@@ -19,6 +23,12 @@ pub fn Game.new(columns: Int = 80, rows: Int = 24) -> Game {
   var game = Game { app: App.new(), session: ui.Session.new((columns, rows)) }
   _ = game.frame()
   game.press("\r")
+  game
+}
+
+pub fn Game.at_job(job: Size, columns: Int = 80, rows: Int = 24) -> Game {
+  var game = Game.new(columns, rows)
+  game.press("m{down.repeat(job)}\r")
   game
 }
 
@@ -52,4 +62,29 @@ pub fn Game.wait(edit self, beats: Int) {
 pub fn Game.map(edit self) -> List<List<Cell>> {
   screen = sight.cells(@frame())
   copy screen[1..screen.size - 4]
+}
+
+pub fn Game.overview(edit self, place: Depot) -> Camera {
+  frame = @frame()
+  scene.overview(place, frame.columns, frame.rows - 5)
+}
+
+// Expects the map to show this rig in this depot, and nothing else that's solid or gray.
+pub fn Game.expect_map(edit self, current: Rig, place: Depot) {
+  camera = @overview(place)
+  expect sight.misdrawn(@map(), camera, current, place) == []
+}
+
+// Expects the gauges to be for this rig and this wheel, and their titles to say so.
+pub fn Game.expect_gauges(edit self, current: Rig, wheel: Notch) {
+  screen = @frame()
+  var expected = Frame.new((screen.columns, 2))
+  gauges.draw(edit expected, current, wheel)
+  expect sight.cells(screen)[screen.rows - 4..screen.rows - 2] == sight.cells(expected)[..]
+
+  titles = screen.text().lines()[screen.rows - 4].words().list().join(" ")
+  expect titles.contains("Wheel {5 * wheel.abs()}°")
+  for hitch in 1..=current.trailers() {
+    expect titles.contains("Hitch {hitch} {current.hitch_degrees(hitch).abs().floor()}°")
+  }
 }

@@ -8,23 +8,6 @@ import ./player { Game, down, left, right, up }
 import ./rig { Gear, Rig }
 import ./sight { misdrawn }
 
-fn Game.at_job(job: Size, columns: Int = 80, rows: Int = 24) -> Game {
-  var game = Game.new(columns, rows)
-  game.press("m{down.repeat(job)}\r")
-  game
-}
-
-fn Game.overview(edit self, place: Depot) -> Camera {
-  frame = @frame()
-  scene.overview(place, frame.columns, frame.rows - 5)
-}
-
-// Expects the map to show this rig in this depot, and nothing else that's solid or gray.
-fn Game.expect_map(edit self, current: Rig, place: Depot) {
-  camera = @overview(place)
-  expect misdrawn(@map(), camera, current, place) == []
-}
-
 test "the screen shows every obstacle, the bay and the rig where the judge has them" {
   job = each(0..depots.all.size)
   (columns, rows) = each((80, 24), (133, 41))
@@ -145,20 +128,6 @@ test "a rig that stops with a corner off the gray isn't parked, and the corner i
   game.press(" ")
   expect game.shows("PARKED!") and sight.find_all(game.map(), '!') == []
   game.expect_map(game.app.attempt.rig(), yard(3))
-}
-
-// Expects the gauges to be for this rig and this wheel, and their titles to say so.
-fn Game.expect_gauges(edit self, current: Rig, wheel: Notch) {
-  screen = @frame()
-  var expected = Frame.new((screen.columns, 2))
-  gauges.draw(edit expected, current, wheel)
-  expect sight.cells(screen)[screen.rows - 4..screen.rows - 2] == sight.cells(expected)[..]
-
-  titles = screen.text().lines()[screen.rows - 4].words().list().join(" ")
-  expect titles.contains("Wheel {5 * wheel.abs()}°")
-  for hitch in 1..=current.trailers() {
-    expect titles.contains("Hitch {hitch} {current.hitch_degrees(hitch).abs().floor()}°")
-  }
 }
 
 data Stretch { gear: Gear, wheel: Notch, steps: Size }
