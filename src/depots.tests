@@ -36,3 +36,18 @@ test "a rig starts nearly straight" {
   start = all[each(0..all.size)].start()
   for trailer in 1..=start.trailers() { expect start.hitch_degrees(trailer).abs() < 10.0 }
 }
+
+test "every yard is fenced all the way around" {
+  place = all[each(0..all.size)]
+  for side in depot.fence(place.size) { expect place.obstacles.has(side) }
+}
+
+test "the last bay is between the fuel tank and the cattle pen" {
+  place = all[all.size - 1]
+  beside = [1.0, -1.0].map(side => {
+    spot = place.bay.middle.offset(7.0, side * (place.bay.width / 2.0 + 2.0))
+    place.obstacles.first_where(obstacle => obstacle.shape.distance(spot) < 0.0)?.kind
+  })
+
+  expect beside[0] == :fuel_tank and beside[1] == :cattle_pen
+}

@@ -1,5 +1,6 @@
 import ./fixtures { after }
 import ./geometry { point }
+import ./judge
 
 type Steps = Int where 1 <= it <= 25
 data Move { gear: Gear, wheel: Notch, steps: Steps }
@@ -86,4 +87,42 @@ test "a bend grows in reverse, and pulling forward straightens it" {
   bent = after(Rig.straight(1, origin), :forward, 4, 10)
   expect after(bent, :backward, 0, 50).hitch_degrees(1) > 2.0 * bent.hitch_degrees(1)
   expect after(bent, :forward, 0, 200).hitch_degrees(1).abs() < 0.5
+}
+
+// Returns a road train with these angles at its hitches.
+fn folded(degrees: [F64; 3]) -> Rig {
+  var rig = Rig.straight(3, origin)
+  for trailer in 1..=3 {
+    facing = rig.axles[trailer - 1].turned(-degrees[trailer - 1].to_radians()).facing
+    rig.axles[trailer] = Pose { at: rig.hitch(trailer) - facing * trailer_reach, facing }
+  }
+
+  rig
+}
+
+// The judge never compares one part of a rig with another, and this is why it needn't.
+test "a rig can't run into itself before a hitch jackknifes" {
+  angles = List.filled_by(21, n => F64(n - 10) / 10.0 * judge.jackknife_degrees)
+  for first in angles {
+    for second in angles {
+      for third in angles {
+        rig = folded([first, second, third])
+        expect rig.hitch_degrees(3).is_near(third, 1e-9)
+        for unit in 1..=3 {
+          for ahead in 0..unit {
+            expect not rig.body(unit).touches(:rectangle(rig.body(ahead)))
+          }
+        }
+      }
+    }
+  }
+}
+
+test "a drawbar reaches from its trailer's front to the tail of the unit ahead" {
+  (rig, trailer) = (folded([60.0, -30.0, 10.0]), each(1..=3))
+  (drawbar, own, ahead) = (rig.drawbar(trailer), rig.body(trailer), rig.body(trailer - 1))
+  for (end, body) in [(-0.5, own), (0.5, ahead)] {
+    bumper = body.middle.offset(-end * body.length)
+    expect (drawbar.middle.offset(end * drawbar.length) - bumper).length() < 1e-9
+  }
 }

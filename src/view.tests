@@ -243,3 +243,25 @@ test "the spotter talks a badly bent road train out and back in" {
   game.obey_spotter()
   expect game.shows("PARKED!")
 }
+
+test "the rig backs at 1 m/s and pulls forward at 2.5 m/s, even while a key repeats" {
+  (key, distance) = each((down, "2.0 m"), (up, "5.0 m"))
+  var game = Game.at(fixtures.yard(1), 80, 8)
+  for _ in 0..100 {
+    game.press(key)
+    game.session.advance(20ms)
+  }
+
+  expect game.shows(" {distance} ")
+}
+
+test "the spotter is silent in the replay and after a crash" {
+  var game = Game.new()
+  game.press("h")
+  expect game.shows("Spotter:")
+  game.press("r")
+  expect not game.shows("Spotter:")
+  game.press("raaaaaaaa{down}")
+  game.wait(100)
+  expect game.shows("JACKKNIFE") and game.find_mark('X') is not none
+}
