@@ -79,6 +79,17 @@ pub fn App.close_replay(edit self) {
 
 // Takes the wheel at the moment on the screen, unless the attempt had ended by then.
 pub fn App.take_over(edit self) {
+  spec before = old @attempt
+  spec chosen = old @replay?.moment else before.now()
+  claim if chosen < before.now() or before.status() is :driving {
+    identical(@attempt.history[..], before.history[..chosen + 1])
+      and @attempt.wheel == before.history[chosen].wheel
+      and @attempt.gear is none
+      and @replay is none
+  } else {
+    identical(self, old self)
+  }
+
   if not @can_take_over() { return }
   @attempt.take_over(@moment())
   @close_replay()

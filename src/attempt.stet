@@ -8,6 +8,10 @@ pub data Snapshot { rig: Rig, wheel: Notch, gear: Gear? }
 
 pub type History = List<Snapshot> where it.size >= 1
 
+spec fn follows(earlier: Snapshot, later: Snapshot) -> Bool {
+  later.gear is some(gear) and identical(later.rig, earlier.rig.rolled(gear, later.wheel))
+}
+
 pub type Status = driving | crashed(Crash) | parked
 
 pub type Attempt {
@@ -19,6 +23,11 @@ pub type Attempt {
 }
   // A rig never drives on from a crash.
   claim every moment in 0..@history.size - 1 { judge.is_unharmed(@history[moment].rig, @depot) }
+
+  // The history is one unbroken drive from the depot's start, however often it was taken over, and
+  // each moment has the wheel and the gear that brought the rig there.
+  claim identical(@history[0].rig, @depot.start())
+  claim every moment in 1..@history.size { follows(@history[moment - 1], @history[moment]) }
 
 pub fn Attempt.new(take depot: Depot) -> Attempt {
   history: History = [Snapshot { rig: depot.start(), wheel: 0, gear: none }]
@@ -55,6 +64,8 @@ pub fn Attempt.roll(edit self) {
   claim if old @gear is some(gear) and judge.is_unharmed((old self).rig(), @depot) {
     @history.size == (old @history).size + 1
       and identical(@rig(), (old self).rig().rolled(gear, @wheel))
+      and @history[@now()].wheel == old @wheel
+      and @history[@now()].gear == gear
   } else {
     @history.size == (old @history).size
   }

@@ -71,6 +71,9 @@ fn drive(edit app: App) {
 
 // Handles the keys of a replay, and returns the line that lists them.
 fn review(edit app: App) -> Text {
+  // Watching changes nothing that happened.
+  claim identical(app.attempt.history, old app.attempt.history) or App.take_over called
+
   began = app.origin()?.moment
   if edit app.replay is some(replay) {
     history = app.attempt.history
