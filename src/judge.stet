@@ -26,6 +26,19 @@ pub spec fn is_unharmed(rig: Rig, depot: Depot) -> Bool {
     }
 }
 
+// Whether this is the place of a hitch that has folded, or of a part where it touches an obstacle.
+pub spec fn is_guilty(spot: Point, rig: Rig, depot: Depot) -> Bool {
+  (any trailer in 1..rig.axles.size {
+    is_folded(rig, trailer) and identical(spot, rig.hitch(trailer))
+  })
+    or any part in rig.parts() {
+      any obstacle in depot.obstacles {
+        rig.outline(part).touches(obstacle.shape)
+          and identical(spot, rig.outline(part).nearest_to(obstacle.shape))
+      }
+    }
+}
+
 pub fn crash(rig: Rig, depot: Depot) -> Crash? {
   claim (result is none) == is_unharmed(rig, depot)
 
@@ -34,6 +47,8 @@ pub fn crash(rig: Rig, depot: Depot) -> Crash? {
   claim if result is some(:scrape(contact)) {
     rig.outline(contact.part).touches(depot.obstacles[contact.obstacle].shape)
   }
+
+  claim if result is some(found) { is_guilty(found.spot(rig, depot), rig, depot) }
 
   for trailer in 1..rig.axles.size {
     if rig.hitch_degrees(trailer).abs() >= jackknife_degrees { return :jackknife(trailer) }

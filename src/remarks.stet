@@ -15,6 +15,14 @@ const close_call = 1.0
 
 // Returns what's wrong, or nearly wrong, if anything is.
 pub fn about(status: Status, rig: Rig, depot: Depot, is_stopped: Bool) -> Remark? {
+  claim if status is :crashed(crash) {
+    result is some(remark)
+      and remark.tone is :bad
+      and identical(remark.spot, crash.spot(rig, depot))
+  } else {
+    result is none or result?.tone == :warning
+  }
+
   match status {
     :parked => none
     :crashed(crash) => {

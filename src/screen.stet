@@ -2,12 +2,15 @@
 import extra/term_ui as ui
 import extra/tui { Color, Frame, Style }
 import ./app { App, star_row }
+import ./attempt { Snapshot }
+import ./depot { Depot }
 import ./gauges
 import ./geometry { Point }
+import ./judge
 import ./paint { unit_paint }
 import ./picture { Camera, Picture }
 import ./remarks { Remark, Tone }
-import ./rig { Notch, meters }
+import ./rig { Notch, Rig, meters }
 import ./scene
 
 table tone_style(tone: Tone) -> Style {
@@ -19,7 +22,26 @@ table tone_style(tone: Tone) -> Style {
 
 const fold_mark = "◆"
 
+// What the screen has to show: the moment that's chosen in the replay, or else the latest.
+spec fn chosen(app: App) -> Snapshot {
+  history = app.attempt.history
+  history[if app.replay is some(replay) { replay.moment } else { history.size - 1 }]
+}
+
+// The alarm is raised exactly when the rig has crashed, and it points to what did it.
+spec fn is_true_alarm(remark: Remark, current: Rig, place: Depot) -> Bool {
+  if judge.is_unharmed(current, place) { return remark.tone is not :bad }
+  remark.tone is :bad and remark.spot is some(spot) and judge.is_guilty(spot, current, place)
+}
+
 pub fn draw(app: App, keys: Str) {
+  claim before gauges.draw(_, gauged, dial, _) {
+    identical(gauged, chosen(app).rig)
+      and dial == if app.replay is none { app.attempt.wheel } else { chosen(app).wheel }
+  }
+
+  claim before draw_map(_, _, said) { is_true_alarm(said, chosen(app).rig, app.attempt.depot) }
+
   shown = app.attempt.history[app.moment()]
   wheel = if app.replay is none { app.attempt.wheel } else { shown.wheel }
   call = app.call()
@@ -44,6 +66,10 @@ pub fn draw(app: App, keys: Str) {
 }
 
 fn current_remark(app: App) -> Remark {
+  require app.moment() <= app.attempt.now()
+
+  claim is_true_alarm(result, chosen(app).rig, app.attempt.depot)
+
   attempt = app.attempt
   if app.moment() < attempt.now() {
     if app.origin() is some(origin) and origin.moment == app.moment() {
@@ -132,6 +158,24 @@ fn camera_for(app: App, frame: Frame, remark: Remark) -> Camera {
 }
 
 fn draw_map(edit frame: Frame, app: App, remark: Remark) {
+  // The map has this depot, and on top of that the rig of the chosen moment.
+  claim Picture.draw called
+  claim before Picture.draw(_, _) { scene.paint_rig called }
+  claim before scene.paint_rig(_, painted) {
+    identical(painted, chosen(app).rig) and scene.paint_depot called
+  }
+
+  claim before scene.paint_depot(_, place) { identical(place, app.attempt.depot) }
+
+  // An X is drawn for an alarm, at its place, and for nothing else.
+  claim before mark(_, _, at, symbol, _) {
+    if symbol == "X" {
+      remark.tone is :bad and remark.spot is some(spot) and identical(at, spot)
+    }
+  }
+
+  claim if remark.tone is :bad and remark.spot is not none { last mark(symbol: "X") returned _ }
+
   attempt = app.attempt
   camera = camera_for(app, frame, remark)
   var picture = Picture.new(camera)

@@ -16,6 +16,9 @@ table step_time(gear: Gear) -> Duration {
 const replay_step_time = 25ms
 
 pub fn show(edit app: App) {
+  // No key or timer takes the replay past the end of the history.
+  claim if (old app).moment() <= (old app).attempt.now() { app.moment() <= app.attempt.now() }
+
   if is_pressed('q') { ui.quit() }
   if app.menu is some(selected) { return choose(edit app, selected) }
   if is_pressed('z') { app.is_zoomed = not app.is_zoomed }
