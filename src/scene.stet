@@ -3,7 +3,7 @@
 import ./attempt { History }
 import ./depot { Depot, Obstacle, Waypoint }
 import ./geometry { Point, Pose, Rectangle, Shape, point }
-import ./paint { Paint, blend, unit_paint }
+import ./paint { Layer, Paint, blend, unit_paint }
 import ./picture { Camera, Picture }
 import ./rig { Rig }
 
@@ -21,15 +21,42 @@ pub fn close_up(depot: Depot, columns: Size, rows: Size, center: Point) -> Camer
   Camera { ..whole, center, meters_per_column: whole.meters_per_column / 2.0 }
 }
 
+spec fn is_painted(wanted: Shape, layer: Layer) -> Bool {
+  any Picture.fill(_, shape, paint, inset) returned _ {
+    identical(shape, wanted) and paint.layer == layer and inset == 0.0
+  }
+}
+
 pub fn paint_depot(edit picture: Picture, depot: Depot) {
+  // The bay's paint goes on the very rectangle that parking is judged by, and on nothing else.
+  claim Picture.fill(paint: :bay) called
+  claim before Picture.fill(_, shape, paint, inset) {
+    if paint is :bay {
+      identical(shape, Shape.rectangle(depot.bay)) and inset == 0.0
+    }
+  }
+
+  // Every obstacle is painted to its edge, and no ground is painted over one.
+  claim every obstacle in depot.obstacles { is_painted(obstacle.shape, :scenery) }
+  claim before Picture.fill(_, _, paint, _) { paint.layer is :scenery or Picture.fill never called }
+
   picture.fill(:rectangle(depot.bay), :bay)
   picture.label(depot.bay.middle.at, "BAY", Paint.truck.rgb.color())
 
   // The sides of the fence overlap, so the scrub goes on after all four of them.
   fence = depot.obstacles.filter(obstacle => obstacle.kind is :fence)
-  for side in fence { picture.fill(side.shape, :timber) }
+  for index, side in fence {
+    invariant every done in fence[..index] { is_painted(done.shape, :scenery) }
+
+    picture.fill(side.shape, :timber)
+  }
+
   for side in fence { picture.fill(side.shape, :scrub, inset: rim) }
-  for obstacle in depot.obstacles { paint_obstacle(edit picture, obstacle) }
+  for index, obstacle in depot.obstacles {
+    invariant every done in depot.obstacles[..index] { is_painted(done.shape, :scenery) }
+
+    paint_obstacle(edit picture, obstacle)
+  }
 }
 
 fn paint_obstacle(edit picture: Picture, obstacle: Obstacle) {
@@ -98,6 +125,9 @@ pub fn paint_route(edit picture: Picture, route: [Waypoint]) {
 }
 
 pub fn paint_rig(edit picture: Picture, rig: Rig) {
+  // Every part is painted from the outline that the judge tests.
+  claim every part in rig.parts() { is_painted(:rectangle(rig.outline(part)), :rig) }
+
   for part in rig.parts() {
     paint: Paint = if part is :body(unit) { unit_paint(unit) } else { :drawbar }
     picture.fill(:rectangle(rig.outline(part)), paint)
