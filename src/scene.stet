@@ -52,11 +52,7 @@ pub fn paint_depot(edit picture: Picture, depot: Depot) {
   }
 
   for side in fence { picture.fill(side.shape, :scrub, inset: rim) }
-  for index, obstacle in depot.obstacles {
-    invariant every done in depot.obstacles[..index] { is_painted(done.shape, :scenery) }
-
-    paint_obstacle(edit picture, obstacle)
-  }
+  for obstacle in depot.obstacles { paint_obstacle(edit picture, obstacle) }
 }
 
 fn paint_obstacle(edit picture: Picture, obstacle: Obstacle) {
