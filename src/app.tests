@@ -155,3 +155,8 @@ test "a rig that's backed through its bay crashes, and a takeover in the bay par
   expect play(6, true, crash).has_crashed()
   expect play(6, true, crash + [:wind(-20), :take_over]).best == 2
 }
+
+test "the replay of a parked rig says so only at its end" {
+  model = play(0, true, [:roll(:backward, 20), :stop, :wind(0), :wind(-25), :wind(25), :take_over])
+  expect model.has_parked() and model.replay_at == model.last()
+}

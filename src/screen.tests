@@ -212,14 +212,16 @@ test "the replay warns of a close call just where the drive did" {
   expect game.shows("Wind to any moment") and sight.find_all(game.map(), '!') == []
 }
 
-test "the timeline has the chosen moment on it, and the color of the most bent hitch" {
+test "the timeline marks the chosen moment and the cause, in the color of the most bent hitch" {
   var game = Game.new()
   game.app.attempt = crash_holding(0.0, 10)
   last = game.app.attempt.now()
+  began = game.app.origin()?.moment else panic("it jackknifed")
   for moment in [0, last / 3, last] {
     game.replay_at(moment)
     bar = sight.cells(game.frame())[0].filter(cell => cell.char is '━' | '█' | '◆')
     expect bar.find_where(cell => cell.char == '█') == moment * (bar.size - 1) / last
+    expect bar.find_where(cell => cell.char == '◆') == began * (bar.size - 1) / last
 
     // Hitch 1 stays nearly straight, while hitch 3 folds.
     var colors = bar.filter(cell => cell.char == '━').map(cell => cell.style.color)
@@ -309,4 +311,21 @@ test "the spotter's route is dotted while driving, and comes back after a replay
     dots = game.map().flat_map(row => row).count(cell => cell.style.color == :rgb(96, 255, 96))
     expect (dots > 0) == is_dotted
   }
+}
+
+test "the spotter's arrows turn the wheel to where its gauge points" {
+  var game = Game.at_job(0)
+  game.press("aa{down}")
+  game.wait(20)
+  game.press("h")
+  lines = game.frame().text().lines().map(line => line.char_list())
+  pointer = lines[21].find('▼') else panic("the wheel has to turn")
+  for char in lines[22] {
+    if char is '←' | '→' {
+      game.press(if char == '←' { left } else { right })
+    }
+  }
+
+  expect game.app.attempt.wheel != 0 and game.shows("hold the wheel there")
+  expect game.frame().text().lines()[21].char_list().find('●') == pointer
 }
