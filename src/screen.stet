@@ -40,7 +40,9 @@ pub fn draw(app: App, keys: Str) {
       and dial == if app.replay is none { app.attempt.wheel } else { chosen(app).wheel }
   }
 
-  claim before draw_map(_, _, said) { is_true_alarm(said, chosen(app).rig, app.attempt.depot) }
+  claim before draw_map(_, mapped, said) {
+    identical(mapped, app) and is_true_alarm(said, chosen(app).rig, app.attempt.depot)
+  }
 
   shown = app.attempt.history[app.moment()]
   wheel = if app.replay is none { app.attempt.wheel } else { shown.wheel }
