@@ -31,14 +31,25 @@ Left and right are the driver's. Each hitch's gauge leans the way its trailer ha
 You win a star for parking, one for doing without the spotter, and one for doing without a takeover.
 
 ## What's proved
-These take the geometry as given: the angle at a hitch, where a body is, and whether shapes touch or hold a point. That's only tested.
-- A crash is called exactly when a hitch reaches 75°, or a body or a drawbar touches an obstacle. The hitch or part that's blamed really did so.
+The proofs take the geometry as given: how a step moves a rig, the angle at a hitch, where a body or a hitch is, whether shapes touch or hold a point, and which point of one is nearest to another. That's only tested. They don't rule out a panic.
+
+The rules of the game:
+- A crash is called exactly when a hitch reaches 75°, or a body or a drawbar touches an obstacle, at the end of a 10 cm step. The hitch or part that's blamed really did so.
 - You've parked exactly when you're stopped, every corner of the truck and each trailer is in the bay, the truck faces out, and no moment of the attempt had a crash. An attempt earns stars exactly then.
 - A rig never drives on from a crash.
-- Each step adds one moment to the history, and changes no earlier one. Taking over keeps the history up to the chosen moment, and leaves the rig stopped there with the wheel as it was.
+- The history is one unbroken drive from the depot's start, however often you take over. Each step adds one moment, with the wheel and the gear that you used, and changes no earlier one.
+- Nothing in the replay changes the history, except taking over, and no key winds past its end.
+- Taking over keeps the history up to the chosen moment, and leaves the rig stopped there with the wheel as it was. It's refused only at the moment of a crash or a park.
+
+What the screen is told to draw. These proofs stop at the calls that paint a shape, a gauge or a mark. That the characters which come out are right, and reach the screen, is only tested.
+- The map is given the attempt's depot, and then the rig at the moment that's chosen in the replay, or else the latest. The gauges are given that same rig. The wheel gauge is given that moment's wheel in the replay, and the live one otherwise.
+- Every obstacle, body and drawbar is painted from the shape that the judge tests. The bay's gray is painted from the rectangle that parking is judged by, before any obstacle.
+- An `X` is asked for exactly when the rig on the screen has crashed. Its place is a hitch that has folded, or the point of a part that's nearest to an obstacle which it touches.
 
 ## What's only tested
-- The trailers swing as the textbook equations say, stay coupled and never slide sideways.
-- Every depot can be parked: by a fixed list of moves, by a driver who follows the spotter up to a second late, and through the real keys and screen.
-- The map agrees with the judge. Each character is read back, and the outline of the rig or the scenery is right to within a third of the cell. Where both share a cell, the rig is drawn and the scenery only tints the rest.
-- The keys, the gauges, the marks, the replay, and finding where a jackknife began.
+- The trailers swing as the textbook equations say, stay coupled and never slide sideways. A rig can't run into itself before a hitch jackknifes, so the judge doesn't look for that.
+- Every depot is fenced and can be parked: by a fixed list of moves, by a driver who follows the spotter up to a second late, and through the real keys and screen.
+- The map agrees with the judge. Each character of the real screen is read back, while driving, in the close-up and in the replay. The outline of the rig, the scenery or the bay is right to within a third of the cell, and each trailer has its own color. Where the rig and scenery share a cell, the rig is drawn and the scenery only tints the rest. A mark covers its cell. The overview has the whole yard in it, but the close-up may cut off the truck.
+- The `X` and its words, for each hitch, corner and drawbar, and the `!` for a close call or a corner outside the bay.
+- The replay's dots on open dirt are just where the tires rolled. The timeline, and finding where a jackknife began.
+- The keys, the speeds, the gauges and how many stars you win. Generated keys are played on the game and on a plain model, and the screen is compared with the model after each move.
