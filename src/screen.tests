@@ -4,6 +4,7 @@ import ./depot { Depot }
 import ./depots
 import ./fixtures { after, crash_holding, drive, yard }
 import ./geometry { Corner }
+import ./paint { Paint }
 import ./player { Game, down, left, right, up }
 import ./rig { Gear, Rig }
 import ./sight { misdrawn }
@@ -328,4 +329,27 @@ test "the spotter's arrows turn the wheel to where its gauge points" {
 
   expect game.app.attempt.wheel != 0 and game.shows("hold the wheel there")
   expect game.frame().text().lines()[21].char_list().find('●') == pointer
+}
+
+test "the third trailer's tracks show on a terminal with 16 colors" {
+  var game = Game.at_job(6)
+  game.press(down)
+  game.wait(60)
+  game.press("rttt\x1b[H")
+  tracks = game.map().flat_map(row => row).filter(cell => {
+    cell.char is '⠁'..='⣿' and cell.style.background == Paint.dirt.rgb.color()
+  })
+
+  expect tracks.size > 0
+  for cell in tracks {
+    expect sight.swatch(cell.style.color, :ansi16) != sight.swatch(cell.style.background, :ansi16)
+  }
+}
+
+test "the south edge of the Roadhouse's bay shows on a terminal with no colors" {
+  var game = Game.new()
+  (column, row) =
+    game.overview(depots.all[0]).cell_at(geometry.point(6.0, 8.0)) else panic("it's out of view")
+  lines = game.frame().text().lines()[1..].map(line => line.char_list())
+  expect lines[row - 1][column] != ' ' or lines[row][column] != ' '
 }

@@ -1,5 +1,6 @@
 // Reads a drawn map back as a player would see it, and compares it with what the judge goes by.
 // It knows nothing of how the map was painted.
+import colors { ColorSupport }
 import extra/tui { Color, Frame, Style }
 import ./depot { Depot }
 import ./fixtures { pose }
@@ -40,6 +41,11 @@ fn has_ink(char: Char, x: F64, y: F64) -> Bool {
 pub fn Cell.dots(self) -> List<Int> {
   all: List<Int> = [0, 1, 2, 3, 4, 5, 6, 7]
   all.filter(n => has_ink(@char, (F64(n % 2) + 0.5) / 2.0, (F64(n / 2) + 0.5) / 4.0))
+}
+
+// Returns what a terminal with this palette is sent for a color.
+pub fn swatch(color: Color, palette: ColorSupport) -> Text {
+  tui.format_runs([tui.Run { text: "#", style: Style { color } }], palette)
 }
 
 pub fn Cell.is_mark(self) -> Bool { @char is 'X' | '!' | '◆' }
