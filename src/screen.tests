@@ -353,3 +353,23 @@ test "the south edge of the Roadhouse's bay shows on a terminal with no colors" 
   lines = game.frame().text().lines()[1..].map(line => line.char_list())
   expect lines[row - 1][column] != ' ' or lines[row][column] != ' '
 }
+
+type Columns = Int where 80 <= it <= 130
+type Rows = Int where 24 <= it <= 40
+type Steps = Int where 1 <= it <= 150
+
+test "whatever the map shows, it shows on a terminal with 256 colors, 16 or none" (
+  job: app.Job,
+  size: (Columns, Rows),
+  wheel: Notch,
+  steps: Steps,
+) {
+  var game = Game.at_job(job, size.0, size.1)
+  drive(edit game.app.attempt, :backward, wheel, steps)
+
+  // With the spotter, in the close-up, and in the replay with each unit's tracks.
+  for keys in ["h", "z", "r{left}{left}", "t", "t", "t", "t", "z"] {
+    game.press(keys)
+    expect sight.lost_with_fewer_colors(game.map()) == []
+  }
+}

@@ -176,3 +176,27 @@ pub fn misdrawn(
 
   wrong
 }
+
+// Whether a cell's ink would be lost in the ground on a terminal with this palette.
+fn Cell.is_washed_out(self, palette: ColorSupport) -> Bool {
+  (@style.reverse or @char != ' ')
+    and not ground_colors.has(@style.color)
+    and ground_colors.any(ground => swatch(ground, palette) == swatch(@style.color, palette))
+}
+
+// Returns the cells that show something in true color, and that a terminal with fewer colors or
+// none would show as bare ground.
+pub fn lost_with_fewer_colors(map: [List<Cell>]) -> List<Cell> {
+  var lost = List<Cell>()
+  for line in map {
+    for cell in line {
+      is_blank = cell.char == ' ' and not cell.style.reverse
+      needs_color = is_blank and cell.style.background == Paint.bay.rgb.color()
+      if needs_color or cell.is_washed_out(:ansi16) or cell.is_washed_out(:ansi256) {
+        lost.push_unique(cell)
+      }
+    }
+  }
+
+  lost
+}
