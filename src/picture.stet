@@ -112,6 +112,8 @@ fn Cell.look(self) -> (Char, Style) {
       letter
     } else if top.layer is :ground and @dots != 0 {
       (glyphs.braille(@dots), @dot_color)
+    } else if top is :bay {
+      ('.', color)  // This shows only on a terminal with no colors, which has no gray.
     } else {
       (' ', :usual)
     }

@@ -93,7 +93,8 @@ fn paint_cattle(edit picture: Picture, pen: Rectangle) {
 }
 
 // Lays the tracks of the whole history. Those up to `bright_until` are in their unit's color, and
-// the rest are faded into the dirt. The last trailer's go on top, since it leads the way in.
+// the rest are faded to gray, which keeps them apart from the dirt even in 16 colors. The last
+// trailer's go on top, since it leads the way in.
 pub fn paint_tracks(
   edit picture: Picture,
   history: History,
@@ -104,7 +105,7 @@ pub fn paint_tracks(
     for unit in 0..history[0].rig.axles.size {
       if only_unit is some(chosen) and unit != chosen { continue }
       paint = unit_paint(unit)
-      color = (if is_faded { blend([paint, :dirt]) } else { paint.rgb }).color()
+      color = (if is_faded { blend([paint, :bay]) } else { paint.rgb }).color()
       for snapshot in snapshots {
         for tire in snapshot.rig.tires(unit) { picture.dot(tire, color) }
       }

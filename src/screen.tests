@@ -281,7 +281,7 @@ fn Game.expect_tracks(edit self, chosen: Size, units: [Size]) {
       expect Set.of(cell.dots()) == Set.of(showing.map(tread => tread.dot))
       own = unit_paint(top.unit)
       expect cell.style.color
-        == (if top.is_past { own.rgb } else { paint.blend([own, :dirt]) }).color()
+        == (if top.is_past { own.rgb } else { paint.blend([own, :bay]) }).color()
       cells_with_tracks += 1
     }
   }

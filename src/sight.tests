@@ -177,11 +177,13 @@ pub fn misdrawn(
   wrong
 }
 
-// Whether a cell's ink would be lost in the ground on a terminal with this palette.
+// Whether a cell's ink would be lost in the ground on a terminal with this palette. A mark stands
+// out by its background.
 fn Cell.is_washed_out(self, palette: ColorSupport) -> Bool {
+  ink = if @is_mark() { @style.background } else { @style.color }
   (@style.reverse or @char != ' ')
-    and not ground_colors.has(@style.color)
-    and ground_colors.any(ground => swatch(ground, palette) == swatch(@style.color, palette))
+    and not ground_colors.has(ink)
+    and ground_colors.any(ground => swatch(ground, palette) == swatch(ink, palette))
 }
 
 // Returns the cells that show something in true color, and that a terminal with fewer colors or
@@ -190,7 +192,9 @@ pub fn lost_with_fewer_colors(map: [List<Cell>]) -> List<Cell> {
   var lost = List<Cell>()
   for line in map {
     for cell in line {
-      is_blank = cell.char == ' ' and not cell.style.reverse
+      // At the rig's edge the ink is the rig's, so there's none to spare for the bay.
+      is_open_ground = cell.style.color is :usual or ground_colors.has(cell.style.color)
+      is_blank = is_open_ground and cell.char == ' ' and not cell.style.reverse
       needs_color = is_blank and cell.style.background == Paint.bay.rgb.color()
       if needs_color or cell.is_washed_out(:ansi16) or cell.is_washed_out(:ansi256) {
         lost.push_unique(cell)
