@@ -48,3 +48,13 @@ pub fn crash_holding(degrees: F64, steps: Int, side: Notch = 1) -> Attempt {
 
   attempt
 }
+
+// Backs along the depot's way out for some steps, or to the middle of the bay if that's nearer.
+pub fn back_in(edit attempt: Attempt, steps: Int) {
+  var remaining = steps
+  for leg in reverse copy attempt.depot.way_out {
+    drive(edit attempt, :backward, leg.wheel, min(remaining, leg.meters * 10))
+    remaining -= leg.meters * 10
+    if remaining <= 0 { return }
+  }
+}

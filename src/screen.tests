@@ -373,3 +373,21 @@ test "whatever the map shows, it shows on a terminal with 256 colors, 16 or none
     expect sight.lost_with_fewer_colors(game.map()) == []
   }
 }
+
+test "the close-up marks a corner of the truck that's outside the Opal Mine's bay" {
+  var game = Game.at_job(4)
+  fixtures.back_in(edit game.app.attempt, 460)
+  game.press(" z")
+  expect game.shows("The truck's front left corner is outside the bay.")
+  expect sight.find_all(game.map(), '!').size == 1
+}
+
+test "the close-up marks where a jackknife began, though it's far from the last trailer" {
+  var game = Game.at_job(6)
+  fixtures.back_in(edit game.app.attempt, 100)
+  drive(edit game.app.attempt, :forward, 2, 120)
+  drive(edit game.app.attempt, :backward, 8, 200)
+  game.press("zrj")
+  expect game.shows("The jackknife began here, at hitch 1.")
+  expect sight.find_all(game.map(), '◆').size == 1
+}
