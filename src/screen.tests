@@ -391,3 +391,29 @@ test "the close-up marks where a jackknife began, though it's far from the last 
   expect game.shows("The jackknife began here, at hitch 1.")
   expect sight.find_all(game.map(), '◆').size == 1
 }
+
+type HeadStart = Int where 0 <= it <= 500
+
+test "the close-up has whichever mark the words speak of, as the overview does" (
+  job: app.Job,
+  head_start: HeadStart,
+  moves: [(Gear, Notch, Steps); 2],
+) {
+  var game = Game.at_job(job)
+  fixtures.back_in(edit game.app.attempt, head_start)
+  for (gear, wheel, steps) in moves {
+    drive(edit game.app.attempt, gear, wheel, steps)
+
+    // As it rolls, once it has stopped, a meter earlier, and where any jackknife began.
+    for keys in ["", " ", "r{left}", "j"] {
+      game.press(keys)
+      spoken_of: List<Char> = if game.shows("began here") { ['◆'] } else { ['X', '!'] }
+      in_overview = spoken_of.map(mark => sight.find_all(game.map(), mark).size)
+      game.press("z")
+      expect spoken_of.map(mark => sight.find_all(game.map(), mark).size) == in_overview
+      game.press("z")
+    }
+
+    game.press("r")
+  }
+}
