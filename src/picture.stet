@@ -13,6 +13,12 @@ pub fn Camera.framing(columns: Size, rows: Size, center: Point, size: Point) -> 
   Camera { columns, rows, center, meters_per_column }
 }
 
+// Returns the view moved as little as it takes to have this place in it, clear of the edge.
+pub fn Camera.panned_to_show(self, spot: Point) -> Camera {
+  reach = @middle().times(@cell_size()).abs() * 0.8
+  Camera { ..self, center: @center.max(spot - reach).min(spot + reach) }
+}
+
 fn Camera.cell_size(self) -> Point { point(1.0, -2.0) * @meters_per_column }
 
 fn Camera.middle(self) -> Point { point(F64(@columns), F64(@rows)) * 0.5 }

@@ -15,6 +15,12 @@ test "north is up, and what's out of view has no cell" {
   expect camera.on_ground(1.0, 1.0) == point(1.0, 4.0)
 }
 
+test "a camera pans only for a place that's near its edge or beyond" {
+  expect camera.panned_to_show(point(1.0, 5.0)) == camera
+  expect camera.panned_to_show(point(20.0, 3.0)).cell_at(point(20.0, 3.0)) == (5, 1)
+  expect camera.panned_to_show(point(-9.0, -9.0)).cell_at(point(-9.0, -9.0)) == (0, 2)
+}
+
 test "an edge is drawn to an eighth of a row" {
   var picture = Picture.new(camera)
   for step in 0..6 {

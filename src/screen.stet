@@ -144,19 +144,22 @@ fn draw_timeline(edit frame: Frame, app: App) {
   frame.put(left + app.moment() * span / max(last, 1), 0, "█", Style {})
 }
 
-// A close-up follows the last trailer, until there's a crash to look at.
+// A close-up follows the last trailer, until there's a crash to look at. It always takes in the
+// place that the remark is about.
 fn camera_for(app: App, frame: Frame, remark: Remark) -> Camera {
   place = app.attempt.depot
   if not app.is_zoomed { return scene.overview(place, frame.columns, frame.rows) }
-
-  shown = app.attempt.history[app.moment()].rig
-  center = if remark.tone is :bad and remark.spot is some(spot) {
-    spot
-  } else {
-    shown.hitch(shown.trailers())
+  if remark.tone is :bad and remark.spot is some(spot) {
+    return scene.close_up(place, frame.columns, frame.rows, spot)
   }
 
-  scene.close_up(place, frame.columns, frame.rows, center)
+  shown = app.attempt.history[app.moment()].rig
+  camera = scene.close_up(place, frame.columns, frame.rows, shown.hitch(shown.trailers()))
+  if app.origin() is some(origin) and origin.moment == app.moment() {
+    return camera.panned_to_show(shown.hitch(origin.trailer))
+  }
+
+  if remark.spot is some(spot) { camera.panned_to_show(spot) } else { camera }
 }
 
 fn draw_map(edit frame: Frame, app: App, remark: Remark) {

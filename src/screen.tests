@@ -380,6 +380,13 @@ test "the close-up marks a corner of the truck that's outside the Opal Mine's ba
   game.press(" z")
   expect game.shows("The truck's front left corner is outside the bay.")
   expect sight.find_all(game.map(), '!').size == 1
+
+  // The map has moved with the mark.
+  (place, current) = (depots.all[4], copy game.app.attempt.rig())
+  corner = current.body(0).corner(:front_left)
+  camera = scene.close_up(place, 80, 19, coupling(current, 2)).panned_to_show(corner)
+  expect camera.cell_at(corner) == sight.find_all(game.map(), '!')[0]
+  expect misdrawn(game.map(), camera, current, place) == []
 }
 
 test "the close-up marks where a jackknife began, though it's far from the last trailer" {
