@@ -424,3 +424,14 @@ test "the close-up has whichever mark the words speak of, as the overview does" 
     game.press("r")
   }
 }
+
+test "a warning of a close call stays when you stop for it, halfway into the bay" {
+  var game = Game.at_job(6)
+  fixtures.back_in(edit game.app.attempt, 350)
+  drive(edit game.app.attempt, :backward, 1, 144)
+  for keys in ["", " "] {
+    game.press(keys)
+    expect game.shows("Trailer 2's rear right corner is 0.11 m from the cattle pen.")
+    game.expect_mark('!', game.app.attempt.rig().body(2).corner(:rear_right))
+  }
+}
