@@ -1,6 +1,9 @@
+import ./app { Job }
 import ./depot { block, round }
+import ./depots
 import ./fixtures { pose, yard }
-import ./geometry { point }
+import ./geometry { Rectangle, point }
+import ./rig { Gear }
 
 fn said(tail: geometry.Pose, obstacles: List<depot.Obstacle>, is_stopped: Bool = true) -> Text {
   (current, place) = (Rig.straight(2, tail), yard(2, obstacles))
@@ -36,4 +39,36 @@ test "a rig that stops partly in the bay is told what's wrong" {
   expect said(pose(28.0, 25.0, 180.0), []) == "Not parked: the rig has to be backed in."
   remark = about(:driving, Rig.straight(2, pose(4.0, 25.0)), yard(2), true)
   expect remark?.spot == point(4.0, 23.75)
+}
+
+type ShortOfBay = Int where 0 <= it <= 200
+
+// A margin of 35 cm on every side reaches just under half a meter at the corners.
+fn is_within_half_a_meter(current: Rig, place: Depot) -> Bool {
+  current.parts().any(part => {
+    outline = current.outline(part)
+    grown = Rectangle { ..outline, length: outline.length + 0.7, width: outline.width + 0.7 }
+    place.obstacles.any(obstacle => grown.touches(obstacle.shape))
+  })
+}
+
+test "a rig within half a meter of anything is warned of it, whether it's rolling or stopped" (
+  job: Job,
+  short_of_bay: ShortOfBay,
+  gear: Gear,
+  wheel: Notch,
+) {
+  place = depots.all[job]
+  var current = copy place.route()[short_of_bay].rig
+  for _ in 0..200 {
+    current = current.rolled(gear, wheel)
+    if judge.crash(current, place) is not none { return }
+    if not is_within_half_a_meter(current, place) { continue }
+    for is_stopped in [false, true] {
+      remark = about(:driving, current, place, is_stopped) else panic("there's no remark")
+      spot = remark.spot else panic("{remark.text} has no mark")
+      expect remark.text.contains(" m from ")
+      expect place.obstacles.any(obstacle => obstacle.shape.distance(spot) < 0.5)
+    }
+  }
 }
