@@ -19,7 +19,7 @@
 - A jackknife began at the last moment when its hitch was within 5° of straight or wasn't folding further. If the hitch in front was already folding then, it's traced back through that one in the same way.
 - The moment of a crash can't be taken over. Taking over forgets the tracks after that moment.
 - The replay can be opened at any time. Coming back from it, or from the menu, leaves the rig stopped, which parks it if it's in the bay.
-- A gap of under 1 m gets a warning, unless the spotter is talking.
+- The narrowest gap under 1 m gets a warning, unless the line is taken by the spotter, the score or the start of a jackknife. If the rig has stopped with a corner outside the bay, and the gap is at a place on the gray, the corner is named instead.
 - The close-up follows the last hitch. It centers on a crash, and pans as far as it must to show a `!`, or the `◆` at its moment.
 - The spotter knows one way into each depot, and gives up on a rig that can neither back in by it nor pull forward. Its route is dotted on the map, except in the replay, where it would cover the tracks.
 - Every depot is open from the start. Stars last until the program ends, and nothing is saved.

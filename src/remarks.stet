@@ -37,8 +37,16 @@ pub fn about(status: Status, rig: Rig, depot: Depot, is_stopped: Bool) -> Remark
       Remark { text, tone: :bad, spot }
     }
     :driving => {
-      if is_stopped and about_parking(rig, depot) is some(remark) { return remark }
-      about_clearance(rig, depot)
+      close = about_clearance(rig, depot)
+      if not is_stopped { return close }
+      unparked = about_parking(rig, depot) else return close
+
+      // A close call outside the bay is also a reason why the rig isn't parked, and more urgent.
+      if close is some(danger) and danger.spot is some(spot) and not depot.bay.contains(spot) {
+        return Remark { ..danger, text: "Not parked. {danger.text}" }
+      }
+
+      unparked
     }
   }
 }

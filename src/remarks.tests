@@ -41,6 +41,14 @@ test "a rig that stops partly in the bay is told what's wrong" {
   expect remark?.spot == point(4.0, 23.75)
 }
 
+test "a stopped rig is told of a close call outside the bay, or else of the corner that's out" {
+  tree = round(:tree, 15.0, 28.7, 1.0)
+  expect said(pose(6.0, 26.3), [tree])
+    == "Not parked. Trailer 1's left side is 0.15 m from the gum tree."
+  dock = block(:dock, 0.0, 20.0, 4.5, 30.0)
+  expect said(pose(5.3, 25.0, 4.0), [dock]) == "The truck's front left corner is outside the bay."
+}
+
 type ShortOfBay = Int where 0 <= it <= 200
 
 // A margin of 35 cm on every side reaches just under half a meter at the corners.
