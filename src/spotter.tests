@@ -1,6 +1,6 @@
 import ./attempt { Attempt }
 import ./depots
-import ./fixtures { drive, pose, yard }
+import ./fixtures { back_in, drive, pose, yard }
 
 // Follows the calls as a person might: listening only now and then, and turning the wheel by a
 // notch for each step.
@@ -42,4 +42,30 @@ test "a road train that's too bent to save is pulled forward first" {
 test "the spotter gives up on a rig that has no way in and no room" {
   place = yard(3)
   expect Spotter.new(place).call(Rig.straight(3, pose(3.0, 19.0, 90.0)), place, none) is :give_up
+}
+
+// Does just what's called, listening again after each `pace` steps. Returns the calls.
+fn obey(edit attempt: Attempt, pace: Int) -> List<Call> {
+  spotter = Spotter.new(attempt.depot)
+  var calls = List<Call>()
+  while attempt.status() is :driving and attempt.now() < 3000 {
+    call = spotter.call(attempt.rig(), attempt.depot, attempt.history[attempt.now()].gear)
+    calls.push(call)
+    match call {
+      :stop => attempt.shift(none)
+      :give_up => break
+      :roll(gear, wheel) => drive(edit attempt, gear, wheel, pace)
+    }
+  }
+
+  calls
+}
+
+test "the spotter doesn't call a bent rig back into a jackknife" {
+  (job, head_start, wheel, steps) = each((0, 22, 3, 60), (2, 46, 6, 40), (5, 337, 4, 40))
+  var attempt = Attempt.new(depots.all[job])
+  back_in(edit attempt, head_start)
+  drive(edit attempt, :backward, wheel, steps)
+  _ = obey(edit attempt, 10)
+  expect attempt.status() == :parked
 }
