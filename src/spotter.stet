@@ -11,6 +11,9 @@ pub fn Spotter.new(place: Depot) -> Spotter { Spotter { route: place.route() } }
 
 // `last_gear` is the way that the rig last moved.
 pub fn Spotter.call(self, current: Rig, place: Depot, last_gear: Gear?) -> Call {
+  // Whatever is called, a driver who goes on doing it for a meter comes to no harm.
+  claim if result is :roll(gear, wheel) { can_hold(current, place, gear, wheel) }
+
   if judge.miss(current, place.bay) is none { return :stop }
 
   // Once the rig is pulling forward, it goes on until it's well lined up, or the calls would
@@ -22,6 +25,18 @@ pub fn Spotter.call(self, current: Rig, place: Depot, last_gear: Gear?) -> Call 
   }
 
   if has_room { :roll(:forward, @wheel_forward(current)) } else { :give_up }
+}
+
+// The most steps that a driver is taken to roll between two calls. That's a second in reverse.
+const slowest_pace = steps_per_meter
+
+fn can_hold(take current: Rig, place: Depot, gear: Gear, wheel: Notch) -> Bool {
+  for _ in 0..slowest_pace {
+    current = current.rolled(gear, wheel)
+    if judge.crash(current, place) is not none { return false }
+  }
+
+  true
 }
 
 // Tries the rest of the job, as a driver who corrects the wheel only every half meter.

@@ -69,3 +69,9 @@ test "the spotter doesn't call a bent rig back into a jackknife" {
   _ = obey(edit attempt, 10)
   expect attempt.status() == :parked
 }
+
+test "a move can be held just if a meter of it does no harm" {
+  (tail, is_safe) = each((0.95, false), (1.05, true))
+  expect can_hold(Rig.straight(3, pose(tail, 25.0)), yard(3), :backward, 0) == is_safe
+  expect can_hold(Rig.straight(3, pose(tail, 25.0)), yard(3), :forward, 0)
+}
