@@ -16,15 +16,19 @@ pub fn Spotter.call(self, current: Rig, place: Depot, last_gear: Gear?) -> Call 
 
   if judge.miss(current, place.bay) is none { return :stop }
 
+  (forward, backward) = (@wheel_forward(current), @wheel_backward(current))
+  has_room = can_hold(current, place, :forward, forward) and @has_room_ahead(current, place)
+
   // Once the rig is pulling forward, it goes on until it's well lined up, or the calls would
   // dither.
-  has_room = @has_room_ahead(current, place)
   is_lining_up = last_gear == :forward and has_room and not @is_lined_up(current)
-  if not is_lining_up and @can_back_in(current, place) {
-    return :roll(:backward, @wheel_backward(current))
+  if not is_lining_up
+      and can_hold(current, place, :backward, backward)
+      and @can_back_in(current, place) {
+    return :roll(:backward, backward)
   }
 
-  if has_room { :roll(:forward, @wheel_forward(current)) } else { :give_up }
+  if has_room { :roll(:forward, forward) } else { :give_up }
 }
 
 // The most steps that a driver is taken to roll between two calls. That's a second in reverse.
