@@ -75,3 +75,17 @@ test "a move can be held just if a meter of it does no harm" {
   expect can_hold(Rig.straight(3, pose(tail, 25.0)), yard(3), :backward, 0) == is_safe
   expect can_hold(Rig.straight(3, pose(tail, 25.0)), yard(3), :forward, 0)
 }
+
+test "the spotter doesn't send a rig back and forth over the same ground forever" {
+  (job, head_start, gear, wheel, steps, pace) = each(
+    (1, 248, Gear.backward, -4, 70, 5),
+    (2, 412, Gear.backward, 6, 60, 2),
+    (5, 408, Gear.forward, -6, 70, 8),
+  )
+
+  var attempt = Attempt.new(depots.all[job])
+  back_in(edit attempt, head_start)
+  drive(edit attempt, gear, wheel, steps)
+  _ = obey(edit attempt, pace)
+  expect attempt.status() == :parked
+}
