@@ -1,3 +1,4 @@
+import ./app { Job }
 import ./attempt { Attempt }
 import ./depots
 import ./fixtures { back_in, drive, pose, yard }
@@ -88,4 +89,31 @@ test "the spotter doesn't send a rig back and forth over the same ground forever
   drive(edit attempt, gear, wheel, steps)
   _ = obey(edit attempt, pace)
   expect attempt.status() == :parked
+}
+
+type ShortOfBay = Int where 30 <= it <= 300
+type Pace = Int where 1 <= it <= 10
+
+test "at any steady pace, one pull forward is enough to park, or else the spotter gives up" (
+  job: Job,
+  short_of_bay: ShortOfBay,
+  wrong_wheel: Notch,
+  pace: Pace,
+) {
+  place = depots.all[job]
+  spotter = Spotter.new(place)
+  var attempt = Attempt.new(place)
+  back_in(edit attempt, spotter.route.size - short_of_bay)
+
+  // Go wrong until it's too late to back in.
+  while spotter.call(attempt.rig(), place, :backward) is :roll(:backward, _) {
+    drive(edit attempt, :backward, wrong_wheel, 5)
+    if attempt.status() is not :driving { return }
+  }
+
+  calls = obey(edit attempt, pace)
+  var gears = calls.filter_map(call => if call is :roll(gear, _) { gear } else { none })
+  gears.dedup()
+  expect gears.count(gear => gear is :forward) <= 1
+  expect attempt.status() is :parked or calls.last() == :give_up
 }
