@@ -21,5 +21,5 @@
 - The replay can be opened at any time. Coming back from it, or from the menu, leaves the rig stopped, which parks it if it's in the bay.
 - The narrowest gap under 1 m gets a warning, unless the line is taken by the spotter, the score or the start of a jackknife. If the rig has stopped with a corner outside the bay, and the gap is at a place on the gray, the corner is named instead.
 - The close-up follows the last hitch. It centers on a crash, and pans as far as it must to show a `!`, or the `◆` at its moment.
-- The spotter knows one way into each depot, and gives up on a rig that can neither back in by it nor pull forward. Its route is dotted on the map, except in the replay, where it would cover the tracks.
+- The spotter knows one way into each depot, and gives up on a rig that can neither safely back in by it nor pull forward. Once a rig is going forward, it's kept going for at least 4 m if there's room. The spotter's route is dotted on the map, except in the replay, where it would cover the tracks.
 - Every depot is open from the start. Stars last until the program ends, and nothing is saved.

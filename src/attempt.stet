@@ -101,3 +101,10 @@ pub fn Attempt.shunts(self) -> Size {
 
   count
 }
+
+// Counts the steps that the rig has gone forward since it last backed.
+pub fn Attempt.pulled(self) -> Size {
+  var moment = @now()
+  while moment > 0 and @history[moment].gear == :forward { moment -= 1 }
+  @now() - moment
+}

@@ -42,3 +42,11 @@ test "each pull forward is one shunt, however long it is" {
   for gear in [Gear.forward, :forward, :backward, :forward] { drive(edit attempt, gear, 0, 5) }
   expect attempt.shunts() == 2
 }
+
+test "a pull forward is measured from the last step back" {
+  var attempt = Attempt.new(yard(1))
+  for (gear, pulled) in [(Gear.forward, 5), (:forward, 10), (:backward, 0), (:forward, 5)] {
+    drive(edit attempt, gear, 0, 5)
+    expect attempt.pulled() == pulled
+  }
+}

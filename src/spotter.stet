@@ -9,8 +9,15 @@ pub type Spotter { pub readonly route: List<Waypoint> }
 
 pub fn Spotter.new(place: Depot) -> Spotter { Spotter { route: place.route() } }
 
-// `last_gear` is the way that the rig last moved.
-pub fn Spotter.call(self, current: Rig, place: Depot, last_gear: Gear?) -> Call {
+// How many steps a driver is taken to roll between two calls. The slowest is a second in reverse.
+const usual_pace = steps_per_meter / 2
+const slowest_pace = steps_per_meter
+
+// A shorter pull forward may only undo the last steps back, and then be undone in its turn.
+const shortest_pull = 4 * steps_per_meter
+
+// `pulled` is how many steps the rig has gone forward since it last backed.
+pub fn Spotter.call(self, current: Rig, place: Depot, pulled: Size) -> Call {
   // Whatever is called, a driver who goes on doing it for a meter comes to no harm.
   claim if result is :roll(gear, wheel) { can_hold(current, place, gear, wheel) }
 
@@ -19,20 +26,24 @@ pub fn Spotter.call(self, current: Rig, place: Depot, last_gear: Gear?) -> Call 
   (forward, backward) = (@wheel_forward(current), @wheel_backward(current))
   has_room = can_hold(current, place, :forward, forward) and @has_room_ahead(current, place)
 
-  // Once the rig is pulling forward, it goes on until it's well lined up, or the calls would
-  // dither.
-  is_lining_up = last_gear == :forward and has_room and not @is_lined_up(current)
-  if not is_lining_up
+  // It's harder to start backing than to keep on, or the calls would dither. A pull forward goes on
+  // until the rig is well lined up. If the room runs out, backing has to work at any pace.
+  may_back = if pulled == 0 {
+    true
+  } else if has_room {
+    pulled >= shortest_pull and @is_lined_up(current)
+  } else {
+    every pace in 1..=slowest_pace { @can_back_in(copy current, place, pace) }
+  }
+
+  if may_back
       and can_hold(current, place, :backward, backward)
-      and @can_back_in(current, place) {
+      and @can_back_in(current, place, usual_pace) {
     return :roll(:backward, backward)
   }
 
   if has_room { :roll(:forward, forward) } else { :give_up }
 }
-
-// The most steps that a driver is taken to roll between two calls. That's a second in reverse.
-const slowest_pace = steps_per_meter
 
 fn can_hold(take current: Rig, place: Depot, gear: Gear, wheel: Notch) -> Bool {
   for _ in 0..slowest_pace {
@@ -43,11 +54,11 @@ fn can_hold(take current: Rig, place: Depot, gear: Gear, wheel: Notch) -> Bool {
   true
 }
 
-// Tries the rest of the job, as a driver who corrects the wheel only every half meter.
-fn Spotter.can_back_in(self, take current: Rig, place: Depot) -> Bool {
+// Tries the rest of the job, as a driver who corrects the wheel after each `pace` steps.
+fn Spotter.can_back_in(self, take current: Rig, place: Depot, pace: Int) -> Bool {
   var wheel: Notch = 0
   for step in 0..2 * @route.size {
-    if step % (steps_per_meter / 2) == 0 { wheel = @wheel_backward(current) }
+    if step % pace == 0 { wheel = @wheel_backward(current) }
     current = current.rolled(:backward, wheel)
     if judge.crash(current, place) is not none { return false }
     if judge.miss(current, place.bay) is none { return true }

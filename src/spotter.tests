@@ -8,7 +8,7 @@ import ./fixtures { back_in, drive, pose, yard }
 fn follow(edit attempt: Attempt, steps_between_calls: Int) {
   spotter = Spotter.new(attempt.depot)
   while attempt.status() is :driving and attempt.now() < 3000 {
-    match spotter.call(attempt.rig(), attempt.depot, attempt.history[attempt.now()].gear) {
+    match spotter.call(attempt.rig(), attempt.depot, attempt.pulled()) {
       :stop => attempt.shift(none)
       :give_up => return
       :roll(gear, wheel) => for _ in 0..steps_between_calls {
@@ -42,7 +42,7 @@ test "a road train that's too bent to save is pulled forward first" {
 
 test "the spotter gives up on a rig that has no way in and no room" {
   place = yard(3)
-  expect Spotter.new(place).call(Rig.straight(3, pose(3.0, 19.0, 90.0)), place, none) is :give_up
+  expect Spotter.new(place).call(Rig.straight(3, pose(3.0, 19.0, 90.0)), place, 0) is :give_up
 }
 
 // Does just what's called, listening again after each `pace` steps. Returns the calls.
@@ -50,7 +50,7 @@ fn obey(edit attempt: Attempt, pace: Int) -> List<Call> {
   spotter = Spotter.new(attempt.depot)
   var calls = List<Call>()
   while attempt.status() is :driving and attempt.now() < 3000 {
-    call = spotter.call(attempt.rig(), attempt.depot, attempt.history[attempt.now()].gear)
+    call = spotter.call(attempt.rig(), attempt.depot, attempt.pulled())
     calls.push(call)
     match call {
       :stop => attempt.shift(none)
@@ -94,19 +94,13 @@ test "the spotter doesn't send a rig back and forth over the same ground forever
 type ShortOfBay = Int where 30 <= it <= 300
 type Pace = Int where 1 <= it <= 10
 
-test "at any steady pace, one pull forward is enough to park, or else the spotter gives up" (
-  job: Job,
-  short_of_bay: ShortOfBay,
-  wrong_wheel: Notch,
-  pace: Pace,
-) {
+// Goes wrong until it's too late to back in, and then obeys the spotter.
+fn expect_rescue(job: Job, short_of_bay: ShortOfBay, wrong_wheel: Notch, pace: Pace) {
   place = depots.all[job]
   spotter = Spotter.new(place)
   var attempt = Attempt.new(place)
   back_in(edit attempt, spotter.route.size - short_of_bay)
-
-  // Go wrong until it's too late to back in.
-  while spotter.call(attempt.rig(), place, :backward) is :roll(:backward, _) {
+  while spotter.call(attempt.rig(), place, 0) is :roll(:backward, _) {
     drive(edit attempt, :backward, wrong_wheel, 5)
     if attempt.status() is not :driving { return }
   }
@@ -114,6 +108,37 @@ test "at any steady pace, one pull forward is enough to park, or else the spotte
   calls = obey(edit attempt, pace)
   var gears = calls.filter_map(call => if call is :roll(gear, _) { gear } else { none })
   gears.dedup()
-  expect gears.count(gear => gear is :forward) <= 1
+  expect gears.count(gear => gear is :forward) <= 2
+  expect attempt.status() is :parked or calls.last() == :give_up
+}
+
+test "at any steady pace, two pulls forward are enough to park, or else the spotter gives up" (
+  job: Job,
+  short_of_bay: ShortOfBay,
+  wrong_wheel: Notch,
+  pace: Pace,
+) {
+  expect_rescue(job, short_of_bay, wrong_wheel, pace)
+}
+
+test "a driver who obeys at every step is rescued too" {
+  expect_rescue(2, 251, 2, 1)
+  expect_rescue(5, 247, -1, 1)
+  expect_rescue(0, 287, -1, 1)
+}
+
+test "a rig that has pulled straight up to the fence is called back" {
+  var attempt = Attempt.new(depots.all[each(0, 3, 5)])
+  drive(edit attempt, :forward, 0, 1000)
+  attempt.take_over(attempt.now() - 1)
+  expect obey(edit attempt, 5)[0] is :roll(:backward, _) and attempt.status() is :parked
+}
+
+test "a rig that's pulled forward to the fence and can't get in isn't sent back and forth there" {
+  var attempt = Attempt.new(depots.all[6])
+  back_in(edit attempt, 34)
+  drive(edit attempt, :forward, -5, 20)
+  drive(edit attempt, :forward, -4, 60)
+  calls = obey(edit attempt, 10)
   expect attempt.status() is :parked or calls.last() == :give_up
 }
