@@ -3,6 +3,9 @@
 ## Open questions
 - SPEC.md gives the full road train three hinged trailers. This is read as three hitches, one for each trailer, with no dollies between them.
 - SPEC.md says that parking is judged from the whole rig. This is read as: the truck has to be in the bay too, so each bay is as long as its rig.
+- Should tracks show along the bay's edge? A cell can show an edge or dots, and the edge wins, since parking is judged by it. At 80 by 24, a trailer that's a little off center in The Last Job's bay loses one of its tracks. The replay could show the dots instead, and blur the edge.
+- Should the close-up keep the whole rig in view? It's twice as close, so it can cut off the truck, or the tail of a trailer that points up or down the screen. While the spotter is talking, no close call brings that end back into view. It could zoom in less instead.
+- Should a close call interrupt the spotter? They share one line, and the spotter has it, so a player who ignores the calls gets no warning of a scrape.
 
 ## Rules that must always hold
 1. Each trailer follows its hitch as a real one does. It stays coupled, and its tires never slide sideways.

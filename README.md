@@ -35,11 +35,12 @@ The proofs take the geometry as given: how a step moves a rig, the angle at a hi
 
 The rules of the game:
 - A crash is called exactly when a hitch reaches 75°, or a body or a drawbar touches an obstacle, at the end of a 10 cm step. The hitch or part that's blamed really did so.
-- You've parked exactly when you're stopped, every corner of the truck and each trailer is in the bay, the truck faces out, and no moment of the attempt had a crash. An attempt earns stars exactly then.
+- You've parked exactly when you're stopped, every corner of the truck and each trailer is in the bay, the truck faces out, and no moment of the attempt had a crash. An attempt earns stars exactly then. Keeping the best score is only tested.
 - A rig never drives on from a crash.
 - The history is one unbroken drive from the depot's start, however often you take over. Each step adds one moment, with the wheel and the gear that you used, and changes no earlier one.
 - Nothing in the replay changes the history, except taking over, and no key winds past its end.
 - Taking over keeps the history up to the chosen moment, and leaves the rig stopped there with the wheel as it was. It's refused only at the moment of a crash or a park.
+- Before the spotter calls a move, it's checked that a meter of it causes no crash. The check itself, and that the calls get you in, are only tested.
 
 What the screen is told to draw. These proofs stop at the calls that paint a shape, a gauge or a mark. That the characters which come out are right, and reach the screen, is only tested.
 - The map is given the attempt's depot, and then the rig at the moment that's chosen in the replay, or else the latest. The gauges are given that same rig. The wheel gauge is given that moment's wheel in the replay, and the live one otherwise.
@@ -48,8 +49,9 @@ What the screen is told to draw. These proofs stop at the calls that paint a sha
 
 ## What's only tested
 - The trailers swing as the textbook equations say, stay coupled and never slide sideways. A rig can't run into itself before a hitch jackknifes, so the judge doesn't look for that.
-- Every depot is fenced and can be parked: by a fixed list of moves, by a driver who follows the spotter up to a second late, and through the real keys and screen.
-- The map agrees with the judge. Each character of the real screen is read back, while driving, in the close-up and in the replay. The outline of the rig, the scenery or the bay is right to within a third of the cell, and each trailer has its own color. Where the rig and scenery share a cell, the rig is drawn and the scenery only tints the rest. A mark covers its cell. The overview has the whole yard in it, but the close-up may cut off the truck.
+- Every depot is fenced and can be parked: by a fixed list of moves, by a driver who listens to the spotter only once a second, and through the real keys and screen. After a generated mistake, a driver who obeys at a steady pace parks within two pulls forward, or is told to give up.
+- The map agrees with the judge. Each character of the real screen is read back, while driving, in the close-up and in the replay. The outline of the rig, the scenery or the bay is right to within a third of the cell, and each trailer has its own color. Where the rig and scenery share a cell, the rig is drawn and the scenery only tints the rest. A mark covers its cell. The overview has the whole yard in it. The close-up may cut off either end of the rig, but shows the mark that the words are about.
+- The rig, the scenery, the bay and the tracks stand out from the ground with 256 colors or 16. With none, the bay is dotted, and scenery can't be seen in a cell that it shares with the rig.
 - The `X` and its words, for each hitch, corner and drawbar, and the `!` for a close call or a corner outside the bay.
-- The replay's dots on open dirt are just where the tires rolled. The timeline, and finding where a jackknife began.
+- The replay's dots on open dirt are just where the tires rolled. There are none in a cell that has an edge in it, such as the bay's. The timeline, and finding where a jackknife began.
 - The keys, the speeds, the gauges and how many stars you win. Generated keys are played on the game and on a plain model, and the screen is compared with the model after each move.

@@ -45,6 +45,7 @@ pub fn Spotter.call(self, current: Rig, place: Depot, pulled: Size) -> Call {
   if has_room { :roll(:forward, forward) } else { :give_up }
 }
 
+// Whether the slowest driver can keep to this gear and wheel until the next call, with no crash.
 fn can_hold(take current: Rig, place: Depot, gear: Gear, wheel: Notch) -> Bool {
   for _ in 0..slowest_pace {
     current = current.rolled(gear, wheel)
