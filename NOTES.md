@@ -1,11 +1,7 @@
 # Notes
 
 ## Open questions
-- SPEC.md gives the full road train three hinged trailers. This is read as three hitches, one for each trailer, with no dollies between them.
-- SPEC.md says that parking is judged from the whole rig. This is read as: the truck has to be in the bay too, so each bay is as long as its rig.
-- Should tracks show along the bay's edge? A cell can show an edge or dots, and the edge wins, since parking is judged by it. At 80 by 24, a trailer that's a little off center in The Last Job's bay loses one of its tracks. The replay could show the dots instead, and blur the edge.
-- Should the close-up keep the whole rig in view? It's twice as close, so it can cut off the truck, or the tail of a trailer that points up or down the screen. While the spotter is talking, no close call brings that end back into view. It could zoom in less instead.
-- Should a close call interrupt the spotter? They share one line, and the spotter has it, so a player who ignores the calls gets no warning of a scrape.
+- Should a game start saving if its logbook is mended or removed while it's open? The ticket says that the saves of a game with an unusable logbook fail, so they fail until it quits. A logbook that goes bad during a game is tried again at each save.
 
 ## Rules that must always hold
 1. Each trailer follows its hitch as a real one does. It stays coupled, and its tires never slide sideways.
@@ -14,6 +10,9 @@
 4. What I see is what's judged. Nothing solid is hidden, and nothing is drawn where it isn't.
 5. Every depot can be finished with its own rig, by the keys that I have.
 6. A replay shows what really happened, and taking over puts me exactly where I was at that moment.
+7. Every best run is a drive that really parks in its depot. It plays back step for step as I drove it, with the stars that it earned.
+8. A saved best run is lost only to a better one, even if the game is killed while saving, or two games share the logbook.
+9. Quitting and coming back never changes what happened, and never wins back a star.
 
 ## Other rules
 - The rig backs at 1 m/s and pulls forward at 2.5 m/s, in steps of 10 cm. It starts and stops at once, and the wheel turns in notches of 5°, up to 40°.
@@ -25,4 +24,12 @@
 - The narrowest gap under 1 m gets a warning, unless the line is taken by the spotter, the score or the start of a jackknife. If the rig has stopped with a corner outside the bay, and the gap is at a place on the gray, the corner is named instead.
 - The close-up follows the last hitch. It centers on a crash, and pans as far as it must to show a `!`, or the `◆` at its moment.
 - The spotter knows one way into each depot, and gives up on a rig that can neither safely back in by it nor pull forward. Once a rig is going forward, it's kept going for at least 4 m if there's room. The spotter's route is dotted on the map, except in the replay, where it would cover the tracks.
-- Every depot is open from the start. Stars last until the program ends, and nothing is saved.
+- Every depot is open from the start.
+- Each depot keeps its best parked run, saved as I park: more stars, then fewer shunts, then less distance. A tie keeps the old run, and between two games the old one is the one that was saved first.
+- A park is judged and saved once. Coming back to a parked rig from the menu or the replay isn't another park, but taking over in the bay is.
+- Taking over from a best run replaces my attempt. It always costs the takeover's star, and costs the spotter's exactly if that run had a spotter.
+- A quit keeps my own attempt as the waiting drive, even while I'm watching a best run, unless it has parked or is at 0.0 m. Then it clears the waiting drive. Parking or being killed leaves that as it was.
+- A rig that's still rolling in the bay when I quit hasn't parked. It waits, and parks when Esc returns to it.
+- A logbook that can't be read, isn't whole or holds a drive that the rules don't allow is never written to. With no HOME and no `--logbook`, the game plays as it does with such a logbook.
+- A game sees another game's runs when it starts, and each time that it saves. A save fails if another game keeps it waiting for 3 s.
+- A save that fails at a quit doesn't change the exit code.
