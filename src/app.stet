@@ -2,11 +2,10 @@
 import ./attempt { Attempt }
 import ./depots
 import ./replay { Origin, Replay }
+import ./score { Stars }
 import ./spotter { Call, Spotter }
 
 pub type Job = Size where it < depots.all.size
-
-pub type Stars = Int where 0 <= it <= 3
 
 pub type App {
   pub readonly job: Job = 0,
@@ -15,7 +14,6 @@ pub type App {
   pub replay: Replay? = none,  // This is none while the player is at the wheel.
   pub is_zoomed: Bool = false,
   pub readonly spotter: Spotter? = none,
-  pub readonly has_used_spotter: Bool = false,
   pub readonly best: List<Stars> = List.filled(depots.all.size, 0),  // for each job
 }
 
@@ -23,7 +21,6 @@ pub fn App.new() -> App { App { menu: 0, attempt: Attempt.new(depots.all[0]) } }
 
 pub fn App.start(edit self, job: Job) {
   (@job, @menu, @replay, @spotter) = (job, none, none, none)
-  @has_used_spotter = false
   @attempt = Attempt.new(depots.all[job])
 }
 
@@ -42,21 +39,11 @@ pub fn App.close_menu(edit self) {
 // Stopping is what parks a rig, so this is where stars are won.
 pub fn App.stop(edit self) {
   @attempt.shift(none)
-  @best[@job] = max(@best[@job], @stars())
+  @best[@job] = max(@best[@job], @attempt.stars())
 }
-
-// A star for parking, another if there was no spotter, and another if there was no takeover.
-pub fn App.stars(self) -> Stars {
-  claim (result > 0) == (@attempt.status() is :parked)
-
-  if @attempt.status() is not :parked { return 0 }
-  3 - Int(@has_used_spotter) - Int(@attempt.takeovers > 0)
-}
-
-pub fn star_row(stars: Stars) -> Text { "★".repeat(stars) + "☆".repeat(3 - stars) }
 
 pub fn App.toggle_spotter(edit self) {
-  @has_used_spotter = true
+  @attempt.use_spotter()
   @spotter = if @spotter is none { Spotter.new(@attempt.depot) } else { none }
 }
 

@@ -2,6 +2,7 @@
 import ./depot { Depot }
 import ./judge { Crash }
 import ./rig { Gear, Notch, Rig, full_lock }
+import ./score { Score, Stars }
 
 // The rig at one moment, and how the step before it was driven. The first moment has no gear.
 pub data Snapshot { rig: Rig, wheel: Notch, gear: Gear? }
@@ -19,7 +20,8 @@ pub type Attempt {
   pub readonly history: History,
   pub readonly wheel: Notch = 0,
   pub readonly gear: Gear? = none,  // This is none while the rig is stopped.
-  pub readonly takeovers: Size = 0,
+  pub readonly has_taken_over: Bool = false,
+  pub readonly has_used_spotter: Bool = false,
 }
   // A rig never drives on from a crash.
   claim every moment in 0..@history.size - 1 { judge.is_unharmed(@history[moment].rig, @depot) }
@@ -86,11 +88,23 @@ pub fn Attempt.take_over(edit self, moment: Size) {
   claim @wheel == (old @history)[moment].wheel and @gear is none
   claim judge.is_unharmed(@rig(), @depot) or moment == (old self).now()
 
-  if moment < @now() { @takeovers += 1 }
+  if moment < @now() { @has_taken_over = true }
   @history.truncate(moment + 1)
   @wheel = @history[moment].wheel
   @gear = none
 }
+
+pub fn Attempt.use_spotter(edit self) { @has_used_spotter = true }
+
+// A star for parking, another if there was no spotter, and another if there was no takeover.
+pub fn Attempt.stars(self) -> Stars {
+  claim (result > 0) == (@status() is :parked)
+
+  if @status() is not :parked { return 0 }
+  3 - Int(@has_used_spotter) - Int(@has_taken_over)
+}
+
+pub fn Attempt.score(self) -> Score { Score { stars: @stars(), shunts: @shunts(), steps: @now() } }
 
 // Counts the times that the driver has pulled forward.
 pub fn Attempt.shunts(self) -> Size {

@@ -32,7 +32,7 @@ test "the same driving after a takeover ends in the same crash" {
   drive(edit attempt, :backward, 1, 500)
   first = attempt.history
   attempt.take_over(each(0, 1, 40, first.size - 2))
-  expect attempt.status() is :driving and attempt.takeovers == 1
+  expect attempt.status() is :driving and attempt.has_taken_over
   drive(edit attempt, :backward, 1, 500)
   expect attempt.history == first
 }
@@ -49,4 +49,13 @@ test "a pull forward is measured from the last step back" {
     drive(edit attempt, gear, 0, 5)
     expect attempt.pulled() == pulled
   }
+}
+
+test "a score has the shunts and the whole distance, and stars only once the rig is parked" {
+  var attempt = Attempt.new(yard(1))
+  drive(edit attempt, :forward, 0, 5)
+  drive(edit attempt, :backward, 0, 205)
+  expect attempt.score() == Score { stars: 0, shunts: 1, steps: 210 }
+  attempt.shift(none)
+  expect attempt.score() == Score { stars: 3, shunts: 1, steps: 210 }
 }

@@ -1,10 +1,10 @@
 // The title screen: the list of depots, and how to play.
 import extra/term_ui as ui
 import extra/tui { Frame, Style }
-import ./app { Stars, star_row }
 import ./depots
 import ./paint { unit_paint }
 import ./rig { TrailerCount }
+import ./score { Stars, star_row }
 
 const width = 72
 

@@ -1,8 +1,8 @@
 // What the screen shows: a heading, the map, the gauges, a remark and the keys.
 import extra/term_ui as ui
 import extra/tui { Color, Frame, Style }
-import ./app { App, star_row }
-import ./attempt { Snapshot }
+import ./app { App }
+import ./attempt { Attempt, Snapshot }
 import ./depot { Depot }
 import ./gauges
 import ./geometry { Point }
@@ -12,6 +12,7 @@ import ./picture { Camera, Picture }
 import ./remarks { Remark, Tone }
 import ./rig { Notch, Rig, meters }
 import ./scene
+import ./score { star_row }
 
 table tone_style(tone: Tone) -> Style {
   :plain   => Style {}
@@ -83,20 +84,20 @@ fn current_remark(app: App) -> Remark {
       else Remark { text: "Wind to any moment, and take over from there.", tone: :plain }
   }
 
-  if attempt.status() is :parked { return Remark { text: score(app), tone: :good } }
+  if attempt.status() is :parked { return Remark { text: praise(attempt), tone: :good } }
   remarks.about(attempt.status(), attempt.rig(), attempt.depot, attempt.gear is none)
     else Remark { text: attempt.depot.job, tone: :plain }
 }
 
-fn score(app: App) -> Text {
-  advice = match (app.has_used_spotter, app.attempt.takeovers > 0) {
+fn praise(attempt: Attempt) -> Text {
+  advice = match (attempt.has_used_spotter, attempt.has_taken_over) {
     (false, false) => "You beauty!"
     (true, false) => "Now try it without the spotter."
     (false, true) => "Now try it in one go, with no takeover."
     (true, true) => "Now try it with no spotter and no takeover."
   }
 
-  "PARKED! {star_row(app.stars())}  {advice}"
+  "PARKED! {star_row(attempt.stars())}  {advice}"
 }
 
 fn draw_heading(edit frame: Frame, app: App) {
