@@ -1,11 +1,14 @@
 // The state of the game, apart from the screen.
 import ./attempt { Attempt }
+import ./best_runs { BestRuns }
 import ./depots
 import ./replay { Origin, Replay }
-import ./score { Stars }
 import ./spotter { Call, Spotter }
 
 pub type Job = Size where it < depots.all.size
+
+// What came of a park.
+pub data Verdict { is_new_best: Bool }
 
 pub type App {
   pub readonly job: Job = 0,
@@ -14,13 +17,16 @@ pub type App {
   pub replay: Replay? = none,  // This is none while the player is at the wheel.
   pub is_zoomed: Bool = false,
   pub readonly spotter: Spotter? = none,
-  pub readonly best: List<Stars> = List.filled(depots.all.size, 0),  // for each job
+  pub readonly best: BestRuns,
+  pub readonly verdict: Verdict? = none,  // This is none until the attempt has parked.
 }
 
-pub fn App.new() -> App { App { menu: 0, attempt: Attempt.new(depots.all[0]) } }
+pub fn App.new() -> App {
+  App { menu: 0, attempt: Attempt.new(depots.all[0]), best: BestRuns.new() }
+}
 
 pub fn App.start(edit self, job: Job) {
-  (@job, @menu, @replay, @spotter) = (job, none, none, none)
+  (@job, @menu, @replay, @spotter, @verdict) = (job, none, none, none, none)
   @attempt = Attempt.new(depots.all[job])
 }
 
@@ -36,10 +42,13 @@ pub fn App.close_menu(edit self) {
   @stop()
 }
 
-// Stopping is what parks a rig, so this is where stars are won.
-pub fn App.stop(edit self) {
-  @attempt.shift(none)
-  @best[@job] = max(@best[@job], @attempt.stars())
+pub fn App.stop(edit self) { @attempt.shift(none) }
+
+// Enters the attempt among the best runs, if it has just parked.
+pub fn App.log_run(edit self) {
+  if @verdict is none and @attempt.status() is :parked {
+    @verdict = Verdict { is_new_best: @best.enter(@attempt) }
+  }
 }
 
 pub fn App.toggle_spotter(edit self) {
@@ -79,6 +88,7 @@ pub fn App.take_over(edit self) {
 
   if not @can_take_over() { return }
   @attempt.take_over(@moment())
+  @verdict = none
   @close_replay()
 }
 

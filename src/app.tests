@@ -110,7 +110,8 @@ fn Model.expect_on_screen(self, edit game: Game) {
   expect text.contains("PARKED!") == (is_last and @has_parked())
   expect (text.contains("JACKKNIFE") or text.contains("SCRAPE")) == (is_last and @has_crashed())
   expect sight.find_all(game.map(), 'X').size == Int(is_last and @has_crashed())
-  expect game.app.best == List.filled_by(7, job => if job == @job { @best } else { 0 })
+  expect depots.all.map(place => game.app.best.by_depot.get(place.name)?.stars() else 0)
+    == List.filled_by(7, job => if job == @job { @best } else { 0 })
 }
 
 // Few keys would find the bay by chance, so the rig may be backed to within 2 m of its middle

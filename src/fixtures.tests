@@ -1,6 +1,7 @@
 // A plain yard, and ways to put a rig in it, for the other tests.
 import ./attempt { Attempt }
 import ./depot { Depot, Leg, Obstacle }
+import ./depots
 import ./geometry { Pose, direction, point }
 import ./rig { Gear, Notch, Rig, TrailerCount }
 
@@ -57,4 +58,13 @@ pub fn back_in(edit attempt: Attempt, steps: Int) {
     remaining -= leg.meters * 10
     if remaining <= 0 { return }
   }
+}
+
+// Returns a run that parks in a job's depot, some steps beyond the middle of the bay.
+pub fn parked(job: Size, beyond: Int = 0) -> Attempt {
+  var attempt = Attempt.new(depots.all[job])
+  back_in(edit attempt, attempt.depot.route().size - 1 + min(beyond, 0))
+  drive(edit attempt, :backward, 0, beyond)
+  attempt.shift(none)
+  attempt
 }

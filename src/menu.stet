@@ -1,10 +1,11 @@
 // The title screen: the list of depots, and how to play.
 import extra/term_ui as ui
 import extra/tui { Frame, Style }
+import ./best_runs { BestRuns }
 import ./depots
 import ./paint { unit_paint }
 import ./rig { TrailerCount }
-import ./score { Stars, star_row }
+import ./score { star_row }
 
 const width = 72
 
@@ -20,7 +21,7 @@ const instructions: [Str] = [
   "Space      stop                                Q  quit",
 ]
 
-pub fn draw(selected: Size, best: [Stars]) {
+pub fn draw(selected: Size, best: BestRuns) {
   ui.canvas((edit frame) => {
     left = max((frame.columns - width) / 2, 0)
     top = max((frame.rows - depots.all.size - instructions.size - 5) / 2, 0)
@@ -34,8 +35,10 @@ pub fn draw(selected: Size, best: [Stars]) {
         reverse: job == selected,
       })
 
-      frame.put(left + 21, row, star_row(best[job]), title)
+      earned = best.by_depot.get(place.name)?.score()
+      frame.put(left + 21, row, star_row(earned?.stars else 0), title)
       draw_rig(edit frame, left + 27, row, place.trailers)
+      frame.put(left + 51, row, earned?.shunts_and_distance() else "", Style {})
     }
 
     for line, text in instructions {

@@ -45,6 +45,12 @@ pub fn Game.frame(edit self) -> Frame {
 
 pub fn Game.shows(edit self, text: Str) -> Bool { @frame().text().contains(text) }
 
+pub fn Game.line_with(edit self, text: Str) -> Text {
+  screen = @frame().text()
+  line = screen.lines().first_where(each => each.contains(text)) else panic("no {text} in {screen}")
+  line.trim()
+}
+
 pub fn Game.press(edit self, keys: Str) {
   @session.send_keys(keys, uses_alt: false)
   _ = @frame()
@@ -56,6 +62,37 @@ pub fn Game.wait(edit self, beats: Int) {
     @session.advance(@session.next_timeout() else return)
     _ = @frame()
   }
+}
+
+// Returns the keys that put the wheel at this notch, and start backing.
+pub fn keys_to_back(wheel: Notch) -> Text {
+  "c" + (if wheel > 0 { left } else { right }).repeat(wheel.abs()) + down
+}
+
+// Backs for some steps, and leaves the rig rolling. Only the last step is drawn, to save time.
+pub fn Game.back(edit self, wheel: Notch, steps: Int) {
+  @press(keys_to_back(wheel))
+  for _ in 1..steps { @app.attempt.roll() }
+  @wait(1)
+}
+
+// These are the wheel and the steps of the first 21 m at Roadhouse, which line the rig up with the
+// bay.
+pub const first_21: [(Notch, Int)] = [(0, 90), (-4, 60), (4, 60)]
+
+pub fn Game.drive_first_21(edit self) {
+  for (wheel, steps) in first_21 { @back(wheel, steps) }
+}
+
+// Backs straight for some meters, and stops.
+pub fn Game.finish_with(edit self, meters: Int) {
+  @back(0, meters * 10)
+  @press(" ")
+}
+
+pub fn Game.park_at_roadhouse(edit self, last_meters: Int) {
+  @drive_first_21()
+  @finish_with(last_meters)
 }
 
 // The map has the heading above it, and the gauges, the remark and the keys below.

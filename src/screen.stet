@@ -100,6 +100,13 @@ fn praise(attempt: Attempt) -> Text {
   "PARKED! {star_row(attempt.stars())}  {advice}"
 }
 
+// Says how a parked attempt stands against its depot's best run.
+fn standing(app: App) -> Text? {
+  if (try app.verdict).is_new_best { return "New best!" }
+  best = (try app.best.by_depot.get(app.attempt.depot.name)).score()
+  "Best {star_row(best.stars)}, {best.shunts_and_distance()}"
+}
+
 fn draw_heading(edit frame: Frame, app: App) {
   attempt = app.attempt
   motion = match attempt.gear {
@@ -110,6 +117,10 @@ fn draw_heading(edit frame: Frame, app: App) {
   }
 
   frame.put(1, 0, attempt.depot.name, Style { bold: true })
+  if standing(app) is some(text) {
+    frame.put(attempt.depot.name.size + 3, 0, text, tone_style(:good))
+  }
+
   tally = "{meters(attempt.now())}   {attempt.shunts().with_noun("shunt", "shunts")}   {motion.pad_start(9)}"
   frame.put(frame.columns - tally.char_count() - 1, 0, tally, Style {})
 }

@@ -20,9 +20,14 @@ pub fn show(edit app: App) {
   claim if (old app).moment() <= (old app).attempt.now() { app.moment() <= app.attempt.now() }
 
   if is_pressed('q') { ui.quit() }
-  if app.menu is some(selected) { return choose(edit app, selected) }
+  if app.menu is some(selected) {
+    choose(edit app, selected)
+    return app.log_run()  // Leaving the menu stops the rig, which may park it.
+  }
+
   if is_pressed('z') { app.is_zoomed = not app.is_zoomed }
   keys = if app.replay is none { play(edit app) } else { review(edit app) }
+  app.log_run()
   screen.draw(app, keys)
 }
 
