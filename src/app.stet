@@ -13,8 +13,10 @@ pub data Verdict { is_new_best: Bool }
 pub type App {
   pub readonly job: Job = 0,
   pub menu: Job? = none,  // While the list of depots is open, this is the one that's selected.
+  pub readonly lacks_run: Bool = false,  // The player asked to watch that depot, which has no run.
   pub attempt: Attempt,
-  pub replay: Replay? = none,  // This is none while the player is at the wheel.
+  pub readonly watched: Attempt? = none,  // A best run that the replay shows, over the menu.
+  pub replay: Replay? = none,             // This is none while the player is at the wheel.
   pub is_zoomed: Bool = false,
   pub readonly spotter: Spotter? = none,
   pub readonly best: BestRuns,
@@ -35,7 +37,9 @@ pub fn App.start_next(edit self) {
   if Job.of(@job + 1) is some(next) { @start(next) } else { @open_menu() }
 }
 
-pub fn App.open_menu(edit self) { @menu = @job }
+pub fn App.open_menu(edit self) { @select(@job) }
+
+pub fn App.select(edit self, job: Job) { (@menu, @lacks_run) = (job, false) }
 
 pub fn App.close_menu(edit self) {
   @menu = none
@@ -62,22 +66,40 @@ pub fn App.call(self) -> Call? {
   (try @spotter).call(@attempt.rig(), @attempt.depot, @attempt.pulled())
 }
 
-// The moment of the attempt that's on the screen.
-pub fn App.moment(self) -> Size { @replay?.moment else @attempt.now() }
+// The drive that's on the screen.
+pub fn App.shown(self) -> read Attempt {
+  if @watched is some(run) { run } else { @attempt }
+}
+
+// The moment of it that's on the screen.
+pub fn App.moment(self) -> Size { @replay?.moment else @shown().now() }
 
 pub fn App.open_replay(edit self) { @replay = Replay { moment: @attempt.now() } }
 
-// The rig waits for a key when the player comes back to it.
+// Opens a depot's best run in the replay, if it has one.
+pub fn App.watch(edit self, job: Job) {
+  claim identical(@attempt, old @attempt)
+
+  if @best.by_depot.get(depots.all[job].name) is some(run) {
+    (@watched, @replay) = (run, Replay { moment: 0 })
+  } else {
+    @lacks_run = true
+  }
+}
+
+// The rig waits for a key when the player comes back to it. A best run closes to the menu instead.
 pub fn App.close_replay(edit self) {
-  @replay = none
-  @stop()
+  claim if old @watched is not none { identical(@attempt, old @attempt) }
+
+  if @watched is none { @stop() }
+  (@watched, @replay) = (none, none)
 }
 
 // Takes the wheel at the moment on the screen, unless the attempt had ended by then.
 pub fn App.take_over(edit self) {
   spec before = old @attempt
   spec chosen = old @replay?.moment else before.now()
-  claim if chosen < before.now() or before.status() is :driving {
+  claim if old @watched is none and (chosen < before.now() or before.status() is :driving) {
     identical(@attempt.history[..], before.history[..chosen + 1])
       and @attempt.wheel == before.history[chosen].wheel
       and @attempt.gear is none
@@ -93,11 +115,11 @@ pub fn App.take_over(edit self) {
 }
 
 pub fn App.can_take_over(self) -> Bool {
-  @moment() < @attempt.now() or @attempt.status() is :driving
+  @watched is none and (@moment() < @attempt.now() or @attempt.status() is :driving)
 }
 
-// Returns where the jackknife that ended the attempt began.
+// Returns where the jackknife that ended the drive on the screen began.
 pub fn App.origin(self) -> Origin? {
-  :crashed(:jackknife(trailer)) = @attempt.status() else return none
-  replay.origin(@attempt.history, trailer)
+  :crashed(:jackknife(trailer)) = @shown().status() else return none
+  replay.origin(@shown().history, trailer)
 }

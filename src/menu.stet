@@ -1,7 +1,7 @@
 // The title screen: the list of depots, and how to play.
 import extra/term_ui as ui
 import extra/tui { Frame, Style }
-import ./best_runs { BestRuns }
+import ./app { App }
 import ./depots
 import ./paint { unit_paint }
 import ./rig { TrailerCount }
@@ -21,7 +21,7 @@ const instructions: [Str] = [
   "Space      stop                                Q  quit",
 ]
 
-pub fn draw(selected: Size, best: BestRuns) {
+pub fn draw(app: App, selected: Size) {
   ui.canvas((edit frame) => {
     left = max((frame.columns - width) / 2, 0)
     top = max((frame.rows - depots.all.size - instructions.size - 5) / 2, 0)
@@ -35,10 +35,11 @@ pub fn draw(selected: Size, best: BestRuns) {
         reverse: job == selected,
       })
 
-      earned = best.by_depot.get(place.name)?.score()
+      earned = app.best.by_depot.get(place.name)?.score()
       frame.put(left + 21, row, star_row(earned?.stars else 0), title)
       draw_rig(edit frame, left + 27, row, place.trailers)
-      frame.put(left + 51, row, earned?.shunts_and_distance() else "", Style {})
+      no_run = if app.lacks_run and job == selected { "No run to watch yet" } else { "" }
+      frame.put(left + 51, row, earned?.shunts_and_distance() else no_run, Style {})
     }
 
     for line, text in instructions {
@@ -46,7 +47,8 @@ pub fn draw(selected: Size, best: BestRuns) {
     }
   })
 
-  ui.label(" ↑↓ choose  Enter start  Esc back to the yard  Q quit", style: Style { dim: true })
+  keys = " ↑↓ choose  Enter start  B watch the best run  Esc back to the yard  Q quit"
+  ui.label(keys, style: Style { dim: true })
 }
 
 fn draw_rig(edit frame: Frame, left: Int, row: Int, trailers: TrailerCount) {

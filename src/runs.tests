@@ -1,6 +1,7 @@
 // These tests play by the keys, in one game, and look at what it says of the best runs.
-import ./fixtures { drive }
-import ./player { Game, down, up }
+import ./depots
+import ./fixtures { after, drive }
+import ./player { Game, down, right, up }
 
 test "the first park is a new best, and the menu shows it for that depot alone" {
   var game = Game.new()
@@ -80,4 +81,62 @@ test "long figures fit beside the longest name" {
     == "The Last Job Best ★★★, 100 shunts, 151.0 m 151.0 m 100 shunts STOPPED"
   game.press("m")
   expect game.line_with("The Last Job").ends_with("▆   100 shunts, 151.0 m")
+}
+
+// Parks at Roadhouse in 31 m, and then backs 5 m at Wool Shed and opens the menu.
+fn game_with_a_best_run() -> Game {
+  var game = Game.new()
+  game.park_at_roadhouse(10)
+  game.press("\r")
+  game.back(0, 50)
+  game.press("m")
+  game
+}
+
+test "B says so if a depot has no run" {
+  var game = game_with_a_best_run()
+  expect game.shows("B watch the best run") and game.shows("Q quit") and not game.shows("No run")
+  game.press("{down}{down}b")
+  expect game.line_with("No run to watch yet").contains("Two Up")
+  game.press(each("s", "mm"))
+  expect not game.shows("No run")
+}
+
+test "B plays the best run in its own yard, and leaves my attempt as it was" {
+  var game = game_with_a_best_run()
+  mine = copy game.app.attempt
+  game.press("{up}b")
+  game.wait(3)
+  expect game.shows("BEST RUN  0.0 m of 31.0 m") and game.shows("Your best run at Roadhouse.")
+  game.expect_map(depots.all[0].start(), depots.all[0])
+
+  game.press(right.repeat(15))
+  expect game.shows("15.0 m of") and game.shows("Wheel 20°R") and game.shows("Hitch 1 24°L")
+  then = after(after(depots.all[0].start(), :backward, 0, 90), :backward, -4, 60)
+  game.expect_map(then, depots.all[0])
+  game.expect_gauges(then, -4)
+
+  game.press("t ")
+  game.wait(4)
+  expect game.line_with("BEST RUN 15.4 m").contains("Trailer 1")
+
+  game.press("\x1b[F\r")
+  expect game.shows("BEST RUN 31.0 m") and game.shows("PARKED! ★★★") and not game.shows("Enter")
+
+  game.press(each("\x1b", "r"))
+  expect game.shows("> 1. Roadhouse") and game.app.attempt == mine
+  game.press("\x1b")
+  expect game.line_with("Wool Shed").ends_with("5.0 m   0 shunts     STOPPED")
+  expect not game.app.attempt.has_taken_over and not game.app.attempt.has_used_spotter
+}
+
+test "my own crash and my spotter stay out of a best run's replay" {
+  var game = game_with_a_best_run()
+  game.press("{up}b\x1b[F")
+  clean = game.frame().text()
+  game.press("\x1b{down.repeat(3)}\rh")
+  game.back(8, 100)
+  expect game.shows("JACKKNIFE")
+  game.press("m{up.repeat(3)}b\x1b[F")
+  expect game.frame().text() == clean
 }

@@ -23,9 +23,12 @@ table tone_style(tone: Tone) -> Style {
 
 const fold_mark = "◆"
 
-// What the screen has to show: the moment that's chosen in the replay, or else the latest.
+// The drive that the screen has to show: the best run that's being watched, or else the attempt.
+spec fn subject(app: App) -> Attempt { app.watched else app.attempt }
+
+// The moment of it that's chosen in the replay, or else the latest.
 spec fn chosen(app: App) -> Snapshot {
-  history = app.attempt.history
+  history = subject(app).history
   history[if app.replay is some(replay) { replay.moment } else { history.size - 1 }]
 }
 
@@ -42,10 +45,10 @@ pub fn draw(app: App, keys: Str) {
   }
 
   claim before draw_map(_, mapped, said) {
-    identical(mapped, app) and is_true_alarm(said, chosen(app).rig, app.attempt.depot)
+    identical(mapped, app) and is_true_alarm(said, chosen(app).rig, subject(app).depot)
   }
 
-  shown = app.attempt.history[app.moment()]
+  shown = app.shown().history[app.moment()]
   wheel = if app.replay is none { app.attempt.wheel } else { shown.wheel }
   call = app.call()
   wanted: Notch? = if call is some(:roll(_, notch)) { notch } else { none }
@@ -69,19 +72,20 @@ pub fn draw(app: App, keys: Str) {
 }
 
 fn current_remark(app: App) -> Remark {
-  require app.moment() <= app.attempt.now()
+  require app.moment() <= app.shown().now()
 
-  claim is_true_alarm(result, chosen(app).rig, app.attempt.depot)
+  claim is_true_alarm(result, chosen(app).rig, subject(app).depot)
 
-  attempt = app.attempt
+  attempt = app.shown()
   if app.moment() < attempt.now() {
     if app.origin() is some(origin) and origin.moment == app.moment() {
       text = "{fold_mark} The jackknife began here, at hitch {origin.trailer}."
       return Remark { text, tone: :warning }
     }
 
+    label = if app.watched is none { "" } else { "Your best run at {attempt.depot.name}. " }
     return remarks.about(:driving, attempt.history[app.moment()].rig, attempt.depot, false)
-      else Remark { text: "Wind to any moment, and take over from there.", tone: :plain }
+      else Remark { text: "{label}Wind to any moment, and take over from there.", tone: :plain }
   }
 
   if attempt.status() is :parked { return Remark { text: praise(attempt), tone: :good } }
@@ -127,8 +131,9 @@ fn draw_heading(edit frame: Frame, app: App) {
 
 // The whole attempt as a bar, colored by the most bent hitch at each moment.
 fn draw_timeline(edit frame: Frame, app: App) {
-  last = app.attempt.now()
-  title = " REPLAY {meters(app.moment()).pad_start(meters(last).size)} of {meters(last)} "
+  last = app.shown().now()
+  label = if app.watched is none { "REPLAY" } else { "BEST RUN" }
+  title = " {label} {meters(app.moment()).pad_start(meters(last).size)} of {meters(last)} "
   frame.put(0, 0, title, Style { bold: true, reverse: true })
   (tracks, color): (Text, Color) = match app.replay?.only_unit {
     none => ("All tracks", :usual)
@@ -140,7 +145,7 @@ fn draw_timeline(edit frame: Frame, app: App) {
   left = title.size + 12
   span = max(frame.columns - left - 2, 1)
   for column in 0..=span {
-    current = app.attempt.history[column * last / span].rig
+    current = app.shown().history[column * last / span].rig
     var worst = 0.0
     for trailer in 1..=current.trailers() {
       worst = max(worst, current.hitch_degrees(trailer).abs())
@@ -159,13 +164,13 @@ fn draw_timeline(edit frame: Frame, app: App) {
 // A close-up follows the last trailer, until there's a crash to look at. It always takes in the
 // place that the remark is about.
 fn camera_for(app: App, frame: Frame, remark: Remark) -> Camera {
-  place = app.attempt.depot
+  place = app.shown().depot
   if not app.is_zoomed { return scene.overview(place, frame.columns, frame.rows) }
   if remark.tone is :bad and remark.spot is some(spot) {
     return scene.close_up(place, frame.columns, frame.rows, spot)
   }
 
-  shown = app.attempt.history[app.moment()].rig
+  shown = app.shown().history[app.moment()].rig
   camera = scene.close_up(place, frame.columns, frame.rows, shown.hitch(shown.trailers()))
   if app.origin() is some(origin) and origin.moment == app.moment() {
     return camera.panned_to_show(shown.hitch(origin.trailer))
@@ -182,7 +187,7 @@ fn draw_map(edit frame: Frame, app: App, remark: Remark) {
     identical(painted, chosen(app).rig) and scene.paint_depot called
   }
 
-  claim before scene.paint_depot(_, place) { identical(place, app.attempt.depot) }
+  claim before scene.paint_depot(_, place) { identical(place, subject(app).depot) }
 
   // An X is drawn for an alarm, at its place, and for nothing else.
   claim before mark(_, _, at, symbol, _) {
@@ -193,7 +198,7 @@ fn draw_map(edit frame: Frame, app: App, remark: Remark) {
 
   claim if remark.tone is :bad and remark.spot is not none { last mark(symbol: "X") returned _ }
 
-  attempt = app.attempt
+  attempt = app.shown()
   camera = camera_for(app, frame, remark)
   var picture = Picture.new(camera)
   scene.paint_depot(edit picture, attempt.depot)

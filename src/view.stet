@@ -17,10 +17,10 @@ const replay_step_time = 25ms
 
 pub fn show(edit app: App) {
   // No key or timer takes the replay past the end of the history.
-  claim if (old app).moment() <= (old app).attempt.now() { app.moment() <= app.attempt.now() }
+  claim if (old app).moment() <= (old app).shown().now() { app.moment() <= app.shown().now() }
 
   if is_pressed('q') { ui.quit() }
-  if app.menu is some(selected) {
+  if app.menu is some(selected) and app.watched is none {
     choose(edit app, selected)
     return app.log_run()  // Leaving the menu stops the rig, which may park it.
   }
@@ -39,11 +39,12 @@ fn is_pressed(letter: Char, other: Key? = none) -> Bool {
 }
 
 fn choose(edit app: App, selected: Job) {
-  if is_pressed('w', :up) { app.menu = Job.of(selected - 1) else selected }
-  if is_pressed('s', :down) { app.menu = Job.of(selected + 1) else selected }
+  if is_pressed('w', :up) { app.select(Job.of(selected - 1) else selected) }
+  if is_pressed('s', :down) { app.select(Job.of(selected + 1) else selected) }
   if ui.is_pressed(:enter) { app.start(selected) }
+  if is_pressed('b') { app.watch(selected) }
   if is_pressed('m', :escape) { app.close_menu() }
-  menu.draw(selected, app.best)
+  menu.draw(app, selected)
 }
 
 // Handles the keys of an attempt, and returns the line that lists them.
@@ -83,8 +84,9 @@ fn review(edit app: App) -> Text {
   claim identical(app.attempt.history, old app.attempt.history) or App.take_over called
 
   began = app.origin()?.moment
-  if edit app.replay is some(replay) {
-    history = app.attempt.history
+  if app.replay is some(before) {
+    var replay = before
+    history = app.shown().history
     if is_pressed('a', :left) { replay.wind(-steps_per_meter, history) }
     if is_pressed('d', :right) { replay.wind(steps_per_meter, history) }
     if is_pressed('s', :down) { replay.wind(-1, history) }
@@ -92,9 +94,10 @@ fn review(edit app: App) -> Text {
     if ui.is_pressed(:home) { replay.wind(-history.size, history) }
     if ui.is_pressed(:end) { replay.wind(history.size, history) }
     if began is some(moment) and is_pressed('j') { replay.wind(moment - replay.moment, history) }
-    if is_pressed('t') { replay.next_tracks(app.attempt.depot.trailers) }
+    if is_pressed('t') { replay.next_tracks(app.shown().depot.trailers) }
     if ui.is_pressed(:char(' ')) { replay.toggle(history) }
     if replay.is_playing and ui.every("play", replay_step_time) { replay.advance(history) }
+    app.replay = replay
   }
 
   if ui.is_pressed(:enter) { app.take_over() }
