@@ -27,9 +27,12 @@ pub fn App.new() -> App {
   App { menu: 0, attempt: Attempt.new(depots.all[0]), best: BestRuns.new() }
 }
 
-pub fn App.start(edit self, job: Job) {
-  (@job, @menu, @replay, @spotter, @verdict) = (job, none, none, none, none)
-  @attempt = Attempt.new(depots.all[job])
+pub fn App.start(edit self, job: Job) { @adopt(Attempt.new(depots.all[job])) }
+
+// Makes this the player's attempt, in its own depot, with no spotter.
+fn App.adopt(edit self, take attempt: Attempt) {
+  @job = depots.find(attempt.depot.name) else panic("a drive is in one of the depots")
+  (@attempt, @menu, @replay, @spotter, @verdict) = (attempt, none, none, none, none)
 }
 
 // After the last job, this opens the list of depots.
@@ -95,27 +98,35 @@ pub fn App.close_replay(edit self) {
   (@watched, @replay) = (none, none)
 }
 
-// Takes the wheel at the moment on the screen, unless the attempt had ended by then.
+// Takes the wheel at the moment on the screen, unless the drive had ended by then. A best run
+// becomes the attempt.
 pub fn App.take_over(edit self) {
-  spec before = old @attempt
+  spec before = old @watched else old @attempt
   spec chosen = old @replay?.moment else before.now()
-  claim if old @watched is none and (chosen < before.now() or before.status() is :driving) {
+  claim if chosen < before.now() or before.status() is :driving {
     identical(@attempt.history[..], before.history[..chosen + 1])
+      and identical(@attempt.depot, before.depot)
       and @attempt.wheel == before.history[chosen].wheel
       and @attempt.gear is none
+      and @attempt.has_taken_over == (before.has_taken_over or chosen < before.now())
+      and @attempt.has_used_spotter == before.has_used_spotter
       and @replay is none
   } else {
     identical(self, old self)
   }
 
+  claim identical(@best, old @best)
+
   if not @can_take_over() { return }
-  @attempt.take_over(@moment())
+  moment = @moment()
+  if @watched.take() is some(run) { @adopt(run) }
+  @attempt.take_over(moment)
   @verdict = none
   @close_replay()
 }
 
 pub fn App.can_take_over(self) -> Bool {
-  @watched is none and (@moment() < @attempt.now() or @attempt.status() is :driving)
+  @moment() < @shown().now() or @shown().status() is :driving
 }
 
 // Returns where the jackknife that ended the drive on the screen began.

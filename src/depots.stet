@@ -13,6 +13,9 @@ pub const all: List<Depot> = [
   last_job(),
 ]
 
+// Returns a depot's position in the list.
+pub fn find(name: Str) -> Size? { all.find_where(place => place.name == name) }
+
 fn facing(x: F64, y: F64, degrees: F64) -> Pose {
   Pose { at: point(x, y), facing: direction(degrees.to_radians()) }
 }

@@ -51,3 +51,8 @@ test "the last bay is between the fuel tank and the cattle pen" {
 
   expect beside[0] == :fuel_tank and beside[1] == :cattle_pen
 }
+
+test "each depot has a name of its own" {
+  for job, place in all { expect find(place.name) == job }
+  expect find("Test Yard") is none
+}

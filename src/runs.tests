@@ -140,3 +140,48 @@ test "my own crash and my spotter stay out of a best run's replay" {
   game.press("m{up.repeat(3)}b\x1b[F")
   expect game.frame().text() == clean
 }
+
+test "Enter practices from a best run, at the cost of a takeover" {
+  var game = game_with_a_best_run()
+  game.press("mhm{up}b{right.repeat(21)}\r")
+  expect game.line_with("Roadhouse").ends_with("21.0 m   0 shunts     STOPPED")
+  expect game.shows("Wheel 20°L") and not game.shows("Spotter:")
+  expect game.app.attempt.history[..] == fixtures.parked(0).history[..211]
+
+  game.finish_with(9)
+  expect game.shows("PARKED! ★★☆") and game.shows("30.0 m   0 shunts")
+  expect game.shows("Best ★★★, 0 shunts, 31.0 m")
+  game.press("n")
+  expect game.line_with("Roadhouse").ends_with(" 0.0 m   0 shunts     STOPPED")
+}
+
+test "practice costs the spotter's star too if the run had one, even after the chosen moment" {
+  var game = Game.new()
+  called_early = each(true, false)
+  if called_early { game.press("h") }
+  game.drive_first_21()
+  game.back(0, 10)
+  if not called_early { game.press("h") }
+  game.finish_with(8)
+  expect game.shows("PARKED! ★★☆")
+
+  game.press("mb{right.repeat(21)}\r")
+  game.finish_with(9)
+  expect game.shows("PARKED! ★☆☆")
+}
+
+test "practice from the very start is still a takeover" {
+  var game = game_with_a_best_run()
+  game.press("{up}b\r")
+  game.park_at_roadhouse(9)
+  expect game.shows("PARKED! ★★☆")
+}
+
+test "practice from a moment in the bay parks at once, and can beat a run that was taken over" {
+  var game = Game.new()
+  game.back(0, 1)
+  game.press("r{down}\r")
+  game.park_at_roadhouse(10)
+  game.press("mb\x1b[F{down}\r")
+  expect game.shows("PARKED! ★★☆") and game.shows("New best") and game.shows("30.9 m")
+}
