@@ -122,3 +122,45 @@ pub fn Attempt.pulled(self) -> Size {
   while moment > 0 and @history[moment].gear == :forward { moment -= 1 }
   @now() - moment
 }
+
+pub data Step { gear: Gear, wheel: Notch }
+
+// What the driver did, which is all that's saved of an attempt. The rest follows by the rules.
+pub data Recording {
+  depot: Text,
+  steps: List<Step>,
+  wheel: Notch,
+  has_taken_over: Bool,
+  has_used_spotter: Bool,
+}
+
+pub fn Attempt.recording(self) -> Recording {
+  steps = @history[1..].map(snapshot => Step {
+    gear: snapshot.gear else panic("only the first moment has no gear"),
+    wheel: snapshot.wheel,
+  })
+
+  Recording {
+    depot: @depot.name,
+    steps,
+    wheel: @wheel,
+    has_taken_over: @has_taken_over,
+    has_used_spotter: @has_used_spotter,
+  }
+}
+
+// Drives a recording again, or returns none if it drives on from a crash. The rig is left in gear,
+// so it hasn't parked until it's stopped.
+pub fn Attempt.redriven(take depot: Depot, recording: Recording) -> Attempt? {
+  var attempt = Attempt.new(depot)
+  for moment, step in recording.steps {
+    (attempt.gear, attempt.wheel) = (step.gear, step.wheel)
+    attempt.roll()
+    if attempt.now() == moment { return none }
+  }
+
+  attempt.wheel = recording.wheel
+  attempt.has_taken_over = recording.has_taken_over
+  attempt.has_used_spotter = recording.has_used_spotter
+  attempt
+}

@@ -1,0 +1,45 @@
+// What a logbook holds, and how it's written as JSON.
+import json { Json }
+import ./attempt { Attempt, Recording }
+import ./best_runs { BestRuns }
+import ./depots
+
+pub data Logbook { best: BestRuns, waiting: Attempt? = none }
+
+// No position or score is saved. Each drive is driven again as it's read, so a file can't hold
+// anything that the rules don't allow.
+data Saved { best_runs: List<Recording>, waiting: Recording? }
+
+Saved is Json { is_saved = true }
+
+pub table Flaw | message: Str {
+  not_whole    | "it isn't a whole logbook"
+  bad_drive    | "it holds a drive that the rules don't allow"
+}
+
+pub fn Logbook.new() -> Logbook { Logbook { best: BestRuns.new() } }
+
+pub fn Logbook.encode(self) -> List<u8> {
+  best_runs = @best.by_depot.map((_, run) => run.recording())
+  json.encode(Saved { best_runs, waiting: @waiting?.recording() }).into_bytes()
+}
+
+// `contents` is none for a missing file, which is an empty logbook.
+pub fn decode(contents: [u8]?) -> Logbook {
+  var book = Logbook.new()
+  saved = json.decode_saved<Saved>(contents else return book) catch _ { fail Flaw.not_whole }
+  for recording in saved.best_runs {
+    var run = redrive(recording)
+    run.shift(none)
+    if book.best.by_depot.has(recording.depot) or not book.best.enter(run) { fail Flaw.bad_drive }
+  }
+
+  if saved.waiting is some(recording) { book.waiting = redrive(recording) }
+  book
+}
+
+fn redrive(recording: Recording) -> Attempt {
+  job = depots.find(recording.depot) else fail Flaw.bad_drive
+  if recording.steps.is_empty() { fail Flaw.bad_drive }
+  Attempt.redriven(depots.all[job], recording) else fail Flaw.bad_drive
+}
