@@ -2,13 +2,14 @@
 import ./attempt { Attempt }
 import ./best_runs { BestRuns }
 import ./depots
+import ./logbook { Logbook }
 import ./replay { Origin, Replay }
 import ./spotter { Call, Spotter }
 
 pub type Job = Size where it < depots.all.size
 
 // What came of a park.
-pub data Verdict { is_new_best: Bool }
+pub data Verdict { is_new_best: Bool, is_saved: Bool }
 
 pub type App {
   pub readonly job: Job = 0,
@@ -21,10 +22,11 @@ pub type App {
   pub readonly spotter: Spotter? = none,
   pub readonly best: BestRuns,
   pub readonly verdict: Verdict? = none,  // This is none until the attempt has parked.
+  pub readonly logbook_problem: Text?,    // why the logbook can't be used
 }
 
-pub fn App.new() -> App {
-  App { menu: 0, attempt: Attempt.new(depots.all[0]), best: BestRuns.new() }
+pub fn App.new(take book: Logbook, take logbook_problem: Text? = none) -> App {
+  App { menu: 0, attempt: Attempt.new(depots.all[0]), best: book.best, logbook_problem }
 }
 
 pub fn App.start(edit self, job: Job) { @adopt(Attempt.new(depots.all[job])) }
@@ -51,11 +53,9 @@ pub fn App.close_menu(edit self) {
 
 pub fn App.stop(edit self) { @attempt.shift(none) }
 
-// Enters the attempt among the best runs, if it has just parked.
-pub fn App.log_run(edit self) {
-  if @verdict is none and @attempt.status() is :parked {
-    @verdict = Verdict { is_new_best: @best.enter(@attempt) }
-  }
+// If the attempt has just parked, this has `save_run` enter it among the best runs, and save them.
+pub fn App.log_run(edit self, save_run: fn(edit BestRuns, Attempt) -> Verdict) {
+  if @verdict is none and @attempt.status() is :parked { @verdict = save_run(edit @best, @attempt) }
 }
 
 pub fn App.toggle_spotter(edit self) {

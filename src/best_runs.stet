@@ -36,3 +36,8 @@ pub fn BestRuns.enter(edit self, run: Attempt) -> Bool {
   @by_depot[run.depot.name] = run
   true
 }
+
+// Takes in whichever of another's runs are better.
+pub fn BestRuns.enter_all(edit self, other: BestRuns) {
+  for _, run in other.by_depot { _ = @enter(run) }
+}

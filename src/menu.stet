@@ -47,6 +47,11 @@ pub fn draw(app: App, selected: Size) {
     }
   })
 
+  if app.logbook_problem is some(problem) {
+    ui.label(" The logbook can't be used, so nothing will be saved.", style: Style { bold: true })
+    ui.text(" {problem}")
+  }
+
   keys = " ↑↓ choose  Enter start  B watch the best run  Esc back to the yard  Q quit"
   ui.label(keys, style: Style { dim: true })
 }

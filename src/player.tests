@@ -1,10 +1,11 @@
 // Plays the game by its keys, for the other tests. A Session runs the view with no terminal.
 import extra/term_ui as ui
 import extra/tui { Frame }
-import ./app { App }
+import ./app { App, Verdict }
 import ./attempt { Attempt }
 import ./depot { Depot }
 import ./gauges
+import ./logbook { Logbook }
 import ./picture { Camera }
 import ./rig { Notch, Rig }
 import ./scene
@@ -20,7 +21,7 @@ pub data Game { app: App, session: ui.Session }
 
 // Starts the first job.
 pub fn Game.new(columns: Int = 80, rows: Int = 24) -> Game {
-  var game = Game { app: App.new(), session: ui.Session.new((columns, rows)) }
+  var game = Game { app: App.new(Logbook.new()), session: ui.Session.new((columns, rows)) }
   _ = game.frame()
   game.press("\r")
   game
@@ -38,9 +39,15 @@ pub fn Game.at(take place: Depot, columns: Int = 80, rows: Int = 24) -> Game {
   game
 }
 
+// There's no file here, and every save succeeds.
 pub fn Game.frame(edit self) -> Frame {
   edit app = @app
-  @session.render((edit provider) => with ui.View = edit provider { view.show(edit app) })
+  @session.render((edit provider) => with ui.View = edit provider {
+    view.show(edit app, (edit best, run) => Verdict {
+      is_new_best: best.enter(run),
+      is_saved: true,
+    })
+  })
 }
 
 pub fn Game.shows(edit self, text: Str) -> Bool { @frame().text().contains(text) }

@@ -88,7 +88,14 @@ fn current_remark(app: App) -> Remark {
       else Remark { text: "{label}Wind to any moment, and take over from there.", tone: :plain }
   }
 
-  if attempt.status() is :parked { return Remark { text: praise(attempt), tone: :good } }
+  if attempt.status() is :parked {
+    is_unsaved = app.watched is none and app.verdict?.is_saved == false
+    return Remark {
+      text: praise(attempt) + if is_unsaved { "  Not saved." } else { "" },
+      tone: :good,
+    }
+  }
+
   remarks.about(attempt.status(), attempt.rig(), attempt.depot, attempt.gear is none)
     else Remark { text: attempt.depot.job, tone: :plain }
 }

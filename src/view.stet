@@ -2,7 +2,9 @@
 // inside a handler.
 import extra/term_ui as ui
 import extra/tui { Key }
-import ./app { App, Job }
+import ./app { App, Job, Verdict }
+import ./attempt { Attempt }
+import ./best_runs { BestRuns }
 import ./menu
 import ./rig { Gear, steps_per_meter }
 import ./screen
@@ -15,19 +17,19 @@ table step_time(gear: Gear) -> Duration {
 
 const replay_step_time = 25ms
 
-pub fn show(edit app: App) {
+pub fn show(edit app: App, save_run: fn(edit BestRuns, Attempt) -> Verdict) {
   // No key or timer takes the replay past the end of the history.
   claim if (old app).moment() <= (old app).shown().now() { app.moment() <= app.shown().now() }
 
   if is_pressed('q') { ui.quit() }
   if app.menu is some(selected) and app.watched is none {
     choose(edit app, selected)
-    return app.log_run()  // Leaving the menu stops the rig, which may park it.
+    return app.log_run(save_run)  // Leaving the menu stops the rig, which may park it.
   }
 
   if is_pressed('z') { app.is_zoomed = not app.is_zoomed }
   keys = if app.replay is none { play(edit app) } else { review(edit app) }
-  app.log_run()
+  app.log_run(save_run)
   screen.draw(app, keys)
 }
 

@@ -1,0 +1,72 @@
+// Loads and saves the logbook, which other games may be sharing.
+import io
+import ./app { Verdict }
+import ./attempt { Attempt }
+import ./best_runs { BestRuns }
+import ./logbook { Flaw, Logbook }
+
+// `problem` names the file, and says what's wrong.
+pub data Unusable { problem: Text }
+
+// A file that can't be used when the game starts is left alone for the whole game.
+pub type LogbookFile = usable(Path) | unusable(Unusable)
+
+// The screen stands still during a save, so it can't wait forever for a game that's been suspended.
+const longest_wait = 3s
+
+// `path` is none if the player has no home folder. A file that can't be used counts as empty.
+pub fn open(path: Path?) -> (LogbookFile, Logbook) {
+  claim never uses files except [files.read]
+
+  known = path else {
+    problem = "~/.road-train-logbook: HOME isn't set"
+    return (:unusable(Unusable { problem }), Logbook.new())
+  }
+
+  book = explaining(known, () => logbook.decode(read(known))) catch reason {
+    return (:unusable(reason), Logbook.new())
+  }
+
+  (:usable(known), book)
+}
+
+fn read(path: Path) -> List<u8>? {
+  io.read(path) catch io.Error { reason: :missing, .. } { none }
+}
+
+// Does some work on the file, and fails with Unusable if that fails.
+fn explaining<T>(path: Path, work: fn() -> T fails io.Error | Flaw) -> T {
+  work() catch e {
+    problem = match e {
+      io.Error(error) => error.unquoted()
+      Flaw(flaw) => "{path.display()}: {flaw.message}"
+    }
+
+    fail Unusable { problem }
+  }
+}
+
+// Saves a run that has just parked, and enters it in `best` even if that fails. It's judged against
+// other games' runs too.
+pub fn LogbookFile.save_run(self, edit best: BestRuns, run: Attempt) -> Verdict {
+  var is_saved = true
+  @save(edit best, run) catch _ { is_saved = false }
+  Verdict { is_new_best: best.enter(run), is_saved }
+}
+
+// Adds a run to what the file holds by now, all at once, while other games wait. First the file and
+// `best` each take in the other's better runs, which also makes up for any save that has failed.
+fn LogbookFile.save(self, edit best: BestRuns, run: Attempt) {
+  path = match self {
+    :usable(path) => path
+    :unusable(reason) => fail reason
+  }
+
+  explaining(path, () => io.update(path, wait: longest_wait, contents => {
+    var book = logbook.decode(contents)
+    book.best.enter_all(best)
+    best = copy book.best
+    _ = book.best.enter(run)
+    book.encode()
+  }))
+}

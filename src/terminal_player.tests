@@ -1,0 +1,64 @@
+// Plays the real main by its keys, on a terminal of 80 by 24 in a simulated machine.
+import extra/tui
+import server/scenarios { HostProcess, becomes_true, start_command, wait }
+import ./player { first_21, keys_to_back }
+import ./rig { Notch }
+
+pub data OpenGame { process: HostProcess }
+
+// Starts a game, and waits for its menu.
+pub fn OpenGame.new(arguments: Str = "") -> OpenGame {
+  game = OpenGame { process: start_command(arguments, has_terminal: true) }
+  expect becomes_true(1s, () => game.shows("Enter start"))
+  game
+}
+
+fn OpenGame.screen(self) -> Text {
+  var pane = tui.Pane.new(80, 24, 0)
+  _ = pane.push(@process.terminal_output().bytes)
+  pane.frame(0).text()
+}
+
+pub fn OpenGame.shows(self, text: Str) -> Bool { @screen().contains(text) }
+
+// Returns the name and the figures of each depot that the menu has a run for.
+pub fn OpenGame.runs(self) -> List<Text> {
+  lines = @screen().lines().filter(line => line.contains("★"))
+  lines.map(
+    line => line.cut('.').1?.words().filter(word => not word.contains("▆")).join(" ") else ""
+  )
+}
+
+// The wait is long enough for a lone Esc to count, and shorter than a step.
+pub fn OpenGame.press(self, keys: Str) {
+  @process.type_text(keys)
+  wait(70ms)
+}
+
+// Backs for some steps, and stops.
+pub fn OpenGame.back(self, wheel: Notch, steps: Int) {
+  @process.type_text(keys_to_back(wheel))
+  wait(100ms * steps + 50ms)
+  @press(" ")
+}
+
+pub fn OpenGame.drive_first_21(self) {
+  for (wheel, steps) in first_21 { @back(wheel, steps) }
+}
+
+pub fn OpenGame.finish_with(self, meters: Int) { @back(0, meters * 10) }
+
+pub fn OpenGame.park_at_roadhouse(self, last_meters: Int) {
+  @drive_first_21()
+  @finish_with(last_meters)
+}
+
+pub fn OpenGame.quit(self) {
+  @process.type_text("q")
+  expect @process.wait_for_exit(5s) == 0
+}
+
+pub fn OpenGame.kill(self) {
+  @process.signal(:kill)
+  _ = @process.wait_for_exit(1s)
+}
