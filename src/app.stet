@@ -12,9 +12,11 @@ pub type Job = Size where it < depots.all.size
 pub data Verdict { is_new_best: Bool, is_saved: Bool }
 
 pub type App {
-  pub readonly job: Job = 0,
+  pub readonly job: Job,
   pub menu: Job? = none,  // While the list of depots is open, this is the one that's selected.
   pub readonly lacks_run: Bool = false,  // The player asked to watch that depot, which has no run.
+  // The attempt is from the last game, and hasn't been resumed.
+  pub readonly is_drive_waiting: Bool,
   pub attempt: Attempt,
   pub readonly watched: Attempt? = none,  // A best run that the replay shows, over the menu.
   pub replay: Replay? = none,             // This is none while the player is at the wheel.
@@ -25,16 +27,27 @@ pub type App {
   pub readonly logbook_problem: Text?,    // why the logbook can't be used
 }
 
+// The game opens on the menu. A waiting drive is behind it, as if the player had just left that.
 pub fn App.new(take book: Logbook, take logbook_problem: Text? = none) -> App {
-  App { menu: 0, attempt: Attempt.new(depots.all[0]), best: book.best, logbook_problem }
+  claim if book.waiting is some(drive) { identical(result.attempt, drive) }
+
+  is_drive_waiting = book.waiting is not none
+  attempt = book.waiting else Attempt.new(depots.all[0])
+  job = job_of(attempt)
+  App { job, menu: job, is_drive_waiting, attempt, best: book.best, logbook_problem }
+}
+
+fn job_of(attempt: Attempt) -> Job {
+  depots.find(attempt.depot.name) else panic("a drive is in one of the depots")
 }
 
 pub fn App.start(edit self, job: Job) { @adopt(Attempt.new(depots.all[job])) }
 
 // Makes this the player's attempt, in its own depot, with no spotter.
 fn App.adopt(edit self, take attempt: Attempt) {
-  @job = depots.find(attempt.depot.name) else panic("a drive is in one of the depots")
+  @job = job_of(attempt)
   (@attempt, @menu, @replay, @spotter, @verdict) = (attempt, none, none, none, none)
+  @is_drive_waiting = false
 }
 
 // After the last job, this opens the list of depots.
@@ -47,7 +60,7 @@ pub fn App.open_menu(edit self) { @select(@job) }
 pub fn App.select(edit self, job: Job) { (@menu, @lacks_run) = (job, false) }
 
 pub fn App.close_menu(edit self) {
-  @menu = none
+  (@menu, @is_drive_waiting) = (none, false)
   @stop()
 }
 

@@ -1,11 +1,12 @@
 // These tests open and close whole games, by the real main, on a simulated machine.
-import server/scenarios { read_file, read_file_bytes, write_file }
+import io
+import server/scenarios { main_host, read_file, read_file_bytes, wait, write_file }
 import ./attempt { Attempt }
 import ./best_runs { BestRuns }
 import ./fixtures { parked }
 import ./logbook { Logbook }
 import ./main
-import ./player { first_21 }
+import ./player { down, first_21, keys_to_back }
 import ./terminal_player { OpenGame }
 
 fn on_machine(scene: fn()) {
@@ -53,6 +54,7 @@ test "a logbook that can't be used is named, and never written to" with scenario
     game.park_at_roadhouse(9)
     expect game.shows("PARKED! ★★★") and game.shows("Not saved")
     game.quit()
+    expect game.process.stderr().contains("road-train: Not saved: home/book: {reason}")
     expect read_file_bytes("home/book") == contents and read_file(logbook_at_home) is none
   })
 }
@@ -102,5 +104,167 @@ test "with no home folder the game still plays" with scenarios {
     game = OpenGame()
     expect game.shows("The logbook can't be used") and game.shows("HOME isn't set")
     game.quit()
+  })
+}
+
+test "a run that had no folder to go in still counts, and is saved at the quit" with scenarios {
+  on_machine(() => {
+    game = OpenGame("--logbook later/book")
+    game.press("\r")
+    game.park_at_roadhouse(9)
+    expect game.shows("Not saved") and game.shows("New best")
+    game.press("m")
+    expect game.runs() == ["Roadhouse ★★★ 0 shunts, 30.0 m"]
+    game.press("b\x1b[F")
+    expect game.shows("BEST RUN 30.0 m of 30.0 m") and not game.shows("Not saved")
+    expect not main_host().run_function(() => io.exists("later"))
+
+    write_file("later/notes", "")
+    game.quit()
+    expect not game.process.stderr().contains("Not saved")
+    expect runs_in_next_game("--logbook later/book") == ["Roadhouse ★★★ 0 shunts, 30.0 m"]
+  })
+}
+
+fn runs_in_next_game(arguments: Str = "") -> List<Text> {
+  game = OpenGame(arguments)
+  runs = game.runs()
+  game.kill()
+  runs
+}
+
+test "a drive waits for the next game, without its spotter or the spotter's star" with scenarios {
+  on_machine(() => {
+    first = OpenGame()
+    expect not first.shows("waiting")
+    first.press("\rh")
+    first.drive_first_21()
+    first.quit()
+
+    second = OpenGame()
+    expect second.shows("> 1. Roadhouse") and second.shows("A drive is waiting at Roadhouse")
+    second.press("\x1b")
+    wait(1s)
+    expect second.shows("21.0 m   0 shunts     STOPPED") and second.shows("Wheel 20°L")
+    expect not second.shows("Spotter:")
+    second.press("r\x1b[H")
+    expect second.shows("REPLAY  0.0 m of 21.0 m")
+    second.press("rm")
+    expect not second.shows("waiting")
+    second.press("m")
+    second.finish_with(9)
+    expect second.shows("PARKED! ★★☆")
+    second.quit()
+
+    third = OpenGame()
+    expect not third.shows("waiting") and third.runs() == ["Roadhouse ★★☆ 0 shunts, 30.0 m"]
+    third.quit()
+  })
+}
+
+// Backs 1 m at Two Up, and then turns the wheel.
+fn game_at_two_up() -> OpenGame {
+  game = OpenGame()
+  game.press("{down.repeat(3)}\r")
+  game.back(0, 10)
+  game.press("dd")
+  game
+}
+
+fn expect_waiting_at_two_up() {
+  game = OpenGame()
+  expect game.shows("> 4. Two Up") and game.shows("A drive is waiting at Two Up")
+  game.press("\x1b")
+  expect game.shows(" 1.0 m   0 shunts     STOPPED") and game.shows("Wheel 10°R")
+  game.kill()
+}
+
+test "every way of quitting keeps the drive" with scenarios {
+  way = each("q", "mq", "r\x1b[Hq", "\x03", "hangup", "terminate", "end of input")
+  on_machine(() => {
+    game = game_at_two_up()
+    match way {
+      "hangup" => game.process.signal(:hup)
+      "terminate" => game.process.signal(:term)
+      "end of input" => game.process.close_input()
+      else => game.press(way)
+    }
+
+    expect game.process.wait_for_exit(1s) is not none
+    expect_waiting_at_two_up()
+  })
+}
+
+test "a waiting drive outlasts a park, a kill and a game that only watches" with scenarios {
+  on_machine(() => {
+    game_at_two_up().quit()
+    killed = OpenGame()
+    killed.press("www\r")
+    killed.park_at_roadhouse(9)
+    killed.kill()
+
+    watcher = OpenGame()
+    watcher.press("wwwbd")
+    expect watcher.shows("BEST RUN  1.0 m")
+    watcher.quit()
+    expect_waiting_at_two_up()
+  })
+}
+
+test "each quit replaces the waiting drive, or clears it at 0.0 m" with scenarios {
+  steps = each(0, 1)
+  on_machine(() => {
+    game_at_two_up().quit()
+    second = OpenGame()
+    second.press("s\r")
+    second.back(0, steps)
+    second.quit()
+
+    third = OpenGame()
+    expect third.shows("waiting") == (steps > 0) and third.shows("> 5. Opal Mine") == (steps > 0)
+    third.quit()
+  })
+}
+
+test "a crashed drive waits too, and can be taken over" with scenarios {
+  on_machine(() => {
+    first = OpenGame()
+    first.press("\r")
+    first.back(8, 50)
+    crash = first.screen()
+    first.quit()
+
+    second = OpenGame()
+    second.press("\x1b")
+    expect second.screen() == crash and second.shows("JACKKNIFE")
+    second.press("r\x1b[H\r")
+    second.back(0, 5)
+    second.quit()
+
+    third = OpenGame()
+    third.press("\x1b")
+    for (wheel, steps) in [(0, 85), (-4, 60), (4, 60)] { third.back(wheel, steps) }
+    third.finish_with(9)
+    expect third.shows("PARKED! ★★☆")
+    third.quit()
+  })
+}
+
+test "a rig that's still rolling in the bay waits until Esc parks it" with scenarios {
+  on_machine(() => {
+    first = OpenGame()
+    first.press("\r")
+    first.drive_first_21()
+    first.press(keys_to_back(0))
+    wait(10s)
+    first.quit()
+    OpenGame().quit()
+
+    third = OpenGame()
+    expect third.shows("A drive is waiting") and third.runs() == []
+    third.press("\x1b")
+    expect third.shows("PARKED! ★★★") and third.shows("New best")
+    third.kill()
+    expect runs_in_next_game() == ["Roadhouse ★★★ 0 shunts, 31.0 m"]
   })
 }

@@ -19,9 +19,35 @@ pub table Flaw | message: Str {
 
 pub fn Logbook.new() -> Logbook { Logbook { best: BestRuns.new() } }
 
+// What a save is for: a run that has just parked, or the attempt that the player has quit.
+pub type Entry = park(Attempt) | quit(Attempt)
+
+// First the logbook and a game's `best` each take in the other's better runs, which also makes up
+// for any save that has failed.
+pub fn Logbook.add(edit self, edit best: BestRuns, entry: Entry) {
+  claim best_runs.loses_only_to_better(old @best, @best)
+  claim match entry {
+    :park(_) => identical(@waiting, old @waiting)
+    :quit(attempt) => if attempt.status() is :parked or attempt.history.size == 1 {
+      @waiting is none
+    } else {
+      @waiting is some(kept) and identical(kept, attempt)
+    }
+  }
+
+  @best.enter_all(best)
+  best = copy @best
+  match entry {
+    :park(run) => _ = @best.enter(run)
+    :quit(attempt) => {
+      @waiting = if attempt.now() > 0 and attempt.status() is not :parked { attempt } else { none }
+    }
+  }
+}
+
 pub fn Logbook.encode(self) -> List<u8> {
-  best_runs = @best.by_depot.map((_, run) => run.recording())
-  json.encode(Saved { best_runs, waiting: @waiting?.recording() }).into_bytes()
+  runs = @best.by_depot.map((_, run) => run.recording())
+  json.encode(Saved { best_runs: runs, waiting: @waiting?.recording() }).into_bytes()
 }
 
 // `contents` is none for a missing file, which is an empty logbook.

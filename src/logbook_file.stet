@@ -3,7 +3,7 @@ import io
 import ./app { Verdict }
 import ./attempt { Attempt }
 import ./best_runs { BestRuns }
-import ./logbook { Flaw, Logbook }
+import ./logbook { Entry, Flaw, Logbook }
 
 // `problem` names the file, and says what's wrong.
 pub data Unusable { problem: Text }
@@ -50,13 +50,12 @@ fn explaining<T>(path: Path, work: fn() -> T fails io.Error | Flaw) -> T {
 // other games' runs too.
 pub fn LogbookFile.save_run(self, edit best: BestRuns, run: Attempt) -> Verdict {
   var is_saved = true
-  @save(edit best, run) catch _ { is_saved = false }
+  @save(edit best, :park(run)) catch _ { is_saved = false }
   Verdict { is_new_best: best.enter(run), is_saved }
 }
 
-// Adds a run to what the file holds by now, all at once, while other games wait. First the file and
-// `best` each take in the other's better runs, which also makes up for any save that has failed.
-fn LogbookFile.save(self, edit best: BestRuns, run: Attempt) {
+// Adds an entry to what the file holds by now, all at once, while other games wait.
+pub fn LogbookFile.save(self, edit best: BestRuns, entry: Entry) {
   path = match self {
     :usable(path) => path
     :unusable(reason) => fail reason
@@ -64,9 +63,7 @@ fn LogbookFile.save(self, edit best: BestRuns, run: Attempt) {
 
   explaining(path, () => io.update(path, wait: longest_wait, contents => {
     var book = logbook.decode(contents)
-    book.best.enter_all(best)
-    best = copy book.best
-    _ = book.best.enter(run)
+    book.add(edit best, entry)
     book.encode()
   }))
 }

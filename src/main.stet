@@ -5,6 +5,7 @@ import cli
 import io
 import screen_io { ScreenIo }
 import settings
+import system
 import terminal
 import extra/term_ui as ui
 import ./app { App }
@@ -26,14 +27,26 @@ fn run_on_screen(edit app: App, file: LogbookFile) -> ui.Ending {
   (ending, received) = terminal.full_screen(time_to_stop, screen => with ScreenIo = screen.io() {
     // `ui.run` would copy the whole history of the drive twice for each step.
     options = ui.Options { uses_mouse: false, uses_alt: false }
-    ui.run_without_undo(options, (edit provider) => with ui.View = edit provider {
+    ended = ui.run_without_undo(options, (edit provider) => with ui.View = edit provider {
       view.show(edit app, (edit best, run) => file.save_run(edit best, run))
     })
+
+    // In here a second signal can't cut the save short, and the terminal may already be gone.
+    as_cleanup(() => save_on_quit(app, file))
+    ended
   })
 
   // If a signal stopped the program, it exits by that signal once main has returned.
   if received is some(signal) { Signals.exit_with_signal(signal) }
   ending
+}
+
+// The message is shown once the terminal has been put back.
+fn save_on_quit(app: App, file: LogbookFile) {
+  var best = copy app.best
+  file.save(edit best, :quit(app.attempt)) catch reason {
+    Log.line("road-train: Not saved: {system.unquoted_line(reason.problem)}")
+  }
 }
 
 fn logbook_path(options: Options) -> Path? {

@@ -47,6 +47,11 @@ pub fn draw(app: App, selected: Size) {
     }
   })
 
+  if app.is_drive_waiting {
+    waiting = " A drive is waiting at {app.attempt.depot.name}. Press Esc to return to it."
+    ui.label(waiting, style: Style { bold: true })
+  }
+
   if app.logbook_problem is some(problem) {
     ui.label(" The logbook can't be used, so nothing will be saved.", style: Style { bold: true })
     ui.text(" {problem}")

@@ -13,7 +13,7 @@ pub fn OpenGame.new(arguments: Str = "") -> OpenGame {
   game
 }
 
-fn OpenGame.screen(self) -> Text {
+pub fn OpenGame.screen(self) -> Text {
   var pane = tui.Pane.new(80, 24, 0)
   _ = pane.push(@process.terminal_output().bytes)
   pane.frame(0).text()
