@@ -78,7 +78,7 @@ pub fn App.toggle_spotter(edit self) {
 
 // Returns what the spotter is calling, if the player has one and is driving.
 pub fn App.call(self) -> Call? {
-  if @replay is not none or @attempt.status() is not :driving { return none }
+  if @replay is not none or @shown().status() is not :driving { return none }
   (try @spotter).call(@attempt.rig(), @attempt.depot, @attempt.pulled())
 }
 
