@@ -29,6 +29,7 @@ pub type Attempt {
   // The history is one unbroken drive from the depot's start, however often it was taken over, and
   // each moment has the wheel and the gear that brought the rig there.
   claim identical(@history[0].rig, @depot.start())
+  claim @history[0].wheel == 0 and @history[0].gear is none
   claim every moment in 1..@history.size { follows(@history[moment - 1], @history[moment]) }
 
 pub fn Attempt.new(take depot: Depot) -> Attempt {
@@ -134,7 +135,21 @@ pub data Recording {
   has_used_spotter: Bool,
 }
 
+pub spec fn is_recording_of(recording: Recording, attempt: Attempt) -> Bool {
+  recording.depot == attempt.depot.name
+    and recording.wheel == attempt.wheel
+    and recording.has_taken_over == attempt.has_taken_over
+    and recording.has_used_spotter == attempt.has_used_spotter
+    and recording.steps.size == attempt.history.size - 1
+    and every moment in 1..attempt.history.size {
+      attempt.history[moment].gear == recording.steps[moment - 1].gear
+        and attempt.history[moment].wheel == recording.steps[moment - 1].wheel
+    }
+}
+
 pub fn Attempt.recording(self) -> Recording {
+  claim is_recording_of(result, self)
+
   steps = @history[1..].map(snapshot => Step {
     gear: snapshot.gear else panic("only the first moment has no gear"),
     wheel: snapshot.wheel,
@@ -152,8 +167,27 @@ pub fn Attempt.recording(self) -> Recording {
 // Drives a recording again, or returns none if it drives on from a crash. The rig is left in gear,
 // so it hasn't parked until it's stopped.
 pub fn Attempt.redriven(take depot: Depot, recording: Recording) -> Attempt? {
+  // Whatever attempt was recorded comes back, with every moment as it was, and no star regained.
+  claim every original: Attempt {
+    if is_recording_of(recording, original) and identical(original.depot, old depot) {
+      result is some(again)
+        and identical(again.depot, original.depot)
+        and identical(again.history, original.history)
+        and again.wheel == original.wheel
+        and again.has_taken_over == original.has_taken_over
+        and again.has_used_spotter == original.has_used_spotter
+    }
+  }
+
   var attempt = Attempt.new(depot)
   for moment, step in recording.steps {
+    invariant attempt.history.size == moment + 1 and identical(attempt.depot, old depot)
+    invariant every original: Attempt {
+      if is_recording_of(recording, original) and identical(original.depot, old depot) {
+        identical(attempt.history[..], original.history[..moment + 1])
+      }
+    }
+
     (attempt.gear, attempt.wheel) = (step.gear, step.wheel)
     attempt.roll()
     if attempt.now() == moment { return none }

@@ -15,6 +15,10 @@ pub spec fn loses_only_to_better(earlier: BestRuns, later: BestRuns) -> Bool {
   }
 }
 
+pub spec fn has_as_good(best: BestRuns, run: Attempt) -> Bool {
+  best.by_depot.get(run.depot.name) is some(kept) and not run.score().beats(kept.score())
+}
+
 pub fn BestRuns.new() -> BestRuns { BestRuns { by_depot: Map() } }
 
 // Keeps a run if it has parked, and is its depot's first or beats the best. Returns whether it did.
@@ -39,5 +43,7 @@ pub fn BestRuns.enter(edit self, run: Attempt) -> Bool {
 
 // Takes in whichever of another's runs are better.
 pub fn BestRuns.enter_all(edit self, other: BestRuns) {
+  claim every _, run in other.by_depot { has_as_good(self, run) }
+
   for _, run in other.by_depot { _ = @enter(run) }
 }

@@ -26,8 +26,12 @@ pub type Entry = park(Attempt) | quit(Attempt)
 // for any save that has failed.
 pub fn Logbook.add(edit self, edit best: BestRuns, entry: Entry) {
   claim best_runs.loses_only_to_better(old @best, @best)
+  claim every _, run in (old best).by_depot { best_runs.has_as_good(@best, run) }
   claim match entry {
-    :park(_) => identical(@waiting, old @waiting)
+    :park(run) => {
+      identical(@waiting, old @waiting)
+        and if run.status() is :parked { best_runs.has_as_good(@best, run) }
+    }
     :quit(attempt) => if attempt.status() is :parked or attempt.history.size == 1 {
       @waiting is none
     } else {

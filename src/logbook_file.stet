@@ -56,6 +56,14 @@ pub fn LogbookFile.save_run(self, edit best: BestRuns, run: Attempt) -> Verdict 
 
 // Adds an entry to what the file holds by now, all at once, while other games wait.
 pub fn LogbookFile.save(self, edit best: BestRuns, entry: Entry) {
+  // Nothing is written but by one update, from a logbook that has lost none of the file's runs.
+  claim never uses files except [io.update]
+  claim before Logbook.encode(saved) {
+    last logbook.decode returned found and best_runs.loses_only_to_better(found.best, saved.best)
+  }
+
+  claim if self is :unusable(_) { fails and io.update never called }
+
   path = match self {
     :usable(path) => path
     :unusable(reason) => fail reason
