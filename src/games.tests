@@ -1,6 +1,9 @@
 // These tests open and close whole games, by the real main, on a simulated machine.
 import io
-import server/scenarios { main_host, read_file, read_file_bytes, wait, write_file }
+import sim
+import server/scenarios {
+  becomes_true, main_host, power_loss, read_file, read_file_bytes, wait, write_file,
+}
 import ./attempt { Attempt }
 import ./best_runs { BestRuns }
 import ./fixtures { parked }
@@ -266,5 +269,53 @@ test "a rig that's still rolling in the bay waits until Esc parks it" with scena
     expect third.shows("PARKED! ★★★") and third.shows("New best")
     third.kill()
     expect runs_in_next_game() == ["Roadhouse ★★★ 0 shunts, 31.0 m"]
+  })
+}
+
+// Opens a game that Esc will park, some steps beyond the middle of a job's bay. The logbook has a
+// run of 31.0 m for Roadhouse, and one for The Bore.
+fn game_about_to_park(job: Size, beyond: Int) -> OpenGame {
+  var book = Logbook { best: best_of(parked(0)), waiting: parked(job, beyond) }
+  expect book.best.enter(parked(2))
+  write_file(logbook_at_home, book.encode())
+  OpenGame()
+}
+
+fn saved_steps(depot: Str) -> Size? {
+  book = logbook.decode(read_file_bytes(logbook_at_home) else panic("the logbook is gone"))
+  book.best.by_depot.get(depot)?.now()
+}
+
+test "whatever fails during a save, a saved run is lost only to a better one" with scenarios {
+  set_time_limit(120s)
+  scenarios.run(main.main, autostart: false, settings: ["HOME=home"], () => {
+    game = game_about_to_park(0, -10)
+    was_told_saved = simulate(() => {
+      game.process.type_text("\x1b")
+      is_saved = becomes_true(1m, () => game.shows("PARKED!")) and not game.shows("Not saved")
+      game.process.type_text("q")
+      _ = game.process.wait_for_exit(1m)
+      is_saved
+    })
+
+    power_loss()
+    expect saved_steps("The Bore") == 710
+    expect saved_steps("Roadhouse") == 300
+      or (saved_steps("Roadhouse") == 310 and not was_told_saved)
+  })
+}
+
+test "games that park and quit at the same time lose none of each other's runs" with scenarios {
+  set_time_limit(120s)
+  scenarios.run(main.main, autostart: false, settings: ["HOME=home"], () => {
+    games = [game_about_to_park(0, -5), game_about_to_park(0, -10), game_about_to_park(1, 0)]
+    sim.set_max_delay(200ms)  // A game that's held up for seconds makes the others' saves fail.
+    simulate(only: [:slow], () => {
+      for game in games { game.process.type_text("\x1bq") }
+      for game in games { expect game.process.wait_for_exit(1m) == 0 }
+    })
+
+    expect games.all(game => not game.process.terminal_output().contains("Not saved"))
+    expect ["Roadhouse", "Wool Shed", "The Bore"].map(saved_steps) == [300, 390, 710]
   })
 }
