@@ -31,6 +31,11 @@ pub fn open(path: Path?) -> (LogbookFile, Logbook) {
 }
 
 fn read(path: Path) -> List<u8>? {
+  // Reading a pipe or a device might never end.
+  if io.stat(path) is some(found) and found.kind is not :file | :folder {
+    fail io.error(path, :not_file)
+  }
+
   io.read(path) catch io.Error { reason: :missing, .. } { none }
 }
 

@@ -1,3 +1,4 @@
+import file_details
 import system { FakeDisk }
 import ./fixtures { parked }
 
@@ -65,4 +66,12 @@ test "a file that can't be read isn't taken for a missing one, and is left alone
   expect second.file is :unusable(reason) and reason.problem == "book: access is denied"
   Fs.denied = []
   expect second.park(parked(1)) == unsaved_best and Fs.files["book"] == before
+}
+
+test "a pipe or a folder can't be used" {
+  file_details.make_pipe("pipe", 0o600)
+  expect Keeper("pipe").file is :unusable(reason)
+    and reason.problem.starts_with("pipe: it's a pipe")
+  io.make_folders("folder")
+  expect Keeper("folder").file is :unusable(why) and why.problem == "folder: it's a folder"
 }
