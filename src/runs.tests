@@ -185,3 +185,23 @@ test "practice from a moment in the bay parks at once, and can beat a run that w
   game.press("mb\x1b[F{down}\r")
   expect game.shows("PARKED! ★★☆") and game.shows("New best") and game.shows("30.9 m")
 }
+
+test "no key but Enter changes my attempt while I watch, and none changes the best run" (
+  choices: List<u8>,
+) {
+  var game = Game.new(80, 8)
+  game.park_at_roadhouse(10)
+  game.press("n")
+  game.back(3, 5)
+  game.press("mb")
+  for choice in choices.first_items(30) {
+    (was_watching, mine) = (game.app.watched is not none, copy game.app.attempt)
+    events = game.session.active_events()
+    event = events[choice % events.size]
+    game.session.send_event(event)
+    _ = game.frame()
+    game.wait(choice % 4)
+    if was_watching and event is not :key(:enter, _) { expect game.app.attempt == mine }
+    expect game.app.best.by_depot["Roadhouse"].history == fixtures.parked(0).history
+  }
+}
