@@ -30,20 +30,36 @@ Left and right are the driver's. Each hitch's gauge leans the way its trailer ha
 
 You win a star for parking, one for doing without the spotter, and one for doing without a takeover.
 
+## The logbook
+Each depot keeps its best run, which is saved as you park. More stars is better, then fewer shunts, and then less distance. When you park, the heading says "New best", or else gives the run to beat. The menu has each depot's figures.
+
+B in the menu opens the selected depot's best run in the replay. Enter there replaces your attempt with that run, up to the moment on the screen. That counts as a takeover, and as using the spotter if the run did.
+
+Quitting by Q, Ctrl-C or closing the terminal keeps a drive that has begun and hasn't parked. In the next game, Esc returns to it.
+
+The logbook is `~/.road-train-logbook`, or the file given by `--logbook FILE`, and several games may share it. If a save fails you're told "Not saved", and the next park or quit tries again. If the menu says that the logbook can't be used, that game saves nothing and leaves the file alone. Move the file away, and open the game again, to start a new one.
+
 ## What's proved
 The proofs take the geometry as given: how a step moves a rig, the angle at a hitch, where a body or a hitch is, whether shapes touch or hold a point, and which point of one is nearest to another. That's only tested. They don't rule out a panic.
 
 The rules of the game:
 - A crash is called exactly when a hitch reaches 75°, or a body or a drawbar touches an obstacle, at the end of a 10 cm step. The hitch or part that's blamed really did so.
-- You've parked exactly when you're stopped, every corner of the truck and each trailer is in the bay, the truck faces out, and no moment of the attempt had a crash. An attempt earns stars exactly then. Keeping the best score is only tested.
+- You've parked exactly when you're stopped, every corner of the truck and each trailer is in the bay, the truck faces out, and no moment of the attempt had a crash. An attempt earns stars exactly then.
 - A rig never drives on from a crash.
 - The history is one unbroken drive from the depot's start, however often you take over. Each step adds one moment, with the wheel and the gear that you used, and changes no earlier one.
 - Nothing in the replay changes the history, except taking over, and no key winds past its end.
 - Taking over keeps the history up to the chosen moment, and leaves the rig stopped there with the wheel as it was. It's refused only at the moment of a crash or a park.
 - Before the spotter calls a move, it's checked that a meter of it causes no crash. The check itself, and that the calls get you in, are only tested.
 
+The logbook:
+- Every best run has parked, in the depot that it's kept for. A run is taken in exactly when it has parked, and is its depot's first or is better by stars, then shunts, then distance. Counting those is only tested.
+- Driving an attempt's recording again, in the same depot, gives back every moment, the wheel and each lost star. Writing recordings as JSON and reading them back is only tested.
+- A save writes only by one update of the file, and never to a logbook that was unusable at the start. The logbook that it encodes has each run that it read from the file, or a better one. That an update is all or nothing, and that games take turns, is only tested.
+- Adding a park to a logbook leaves its waiting drive alone. Adding a quit replaces that with the attempt, or clears it if the attempt has parked or is at 0.0 m. A new game's attempt is the waiting drive. That every park and every quit is saved is only tested.
+- Opening or closing a best run's replay doesn't change your attempt. Taking over from one changes no best run, and costs the takeover's star, and the spotter's exactly if that run had lost it.
+
 What the screen is told to draw. These proofs stop at the calls that paint a shape, a gauge or a mark. That the characters which come out are right, and reach the screen, is only tested.
-- The map is given the attempt's depot, and then the rig at the moment that's chosen in the replay, or else the latest. The gauges are given that same rig. The wheel gauge is given that moment's wheel in the replay, and the live one otherwise.
+- The map is given the depot of the best run that you're watching, or else of your attempt, and then the rig at the moment that's chosen in the replay, or else the latest. The gauges are given that same rig. The wheel gauge is given that moment's wheel in the replay, and the live one otherwise.
 - Every obstacle, body and drawbar is painted from the shape that the judge tests. The bay's gray is painted from the rectangle that parking is judged by, before any obstacle.
 - An `X` is asked for exactly when the rig on the screen has crashed. Its place is a hitch that has folded, or the point of a part that's nearest to an obstacle which it touches.
 
@@ -55,3 +71,4 @@ What the screen is told to draw. These proofs stop at the calls that paint a sha
 - The `X` and its words, for each hitch, corner and drawbar, and the `!` for a close call or a corner outside the bay.
 - The replay's dots on open dirt are just where the tires rolled. There are none in a cell that has an edge in it, such as the bay's. The timeline, and finding where a jackknife began.
 - The keys, the speeds, the gauges and how many stars you win. Generated keys are played on the game and on a plain model, and the screen is compared with the model after each move.
+- The logbook, through the real keys and screen: what you're told, each way of quitting, and files that are damaged, missing or can't be written. On a simulated machine a game is killed, loses power and meets a failing disk as it saves, and three games save at once.
