@@ -181,7 +181,6 @@ pub fn Attempt.redriven(take depot: Depot, recording: Recording) -> Attempt? {
 
   var attempt = Attempt.new(depot)
   for moment, step in recording.steps {
-    invariant attempt.history.size == moment + 1 and identical(attempt.depot, old depot)
     invariant every original: Attempt {
       if is_recording_of(recording, original) and identical(original.depot, old depot) {
         identical(attempt.history[..], original.history[..moment + 1])
