@@ -53,10 +53,10 @@ The rules of the game:
 
 The logbook:
 - Every best run has parked, in the depot that it's kept for. A run is taken in exactly when it has parked, and is its depot's first or is better by stars, then shunts, then distance. Counting those is only tested.
-- Driving an attempt's recording again, in the same depot, gives back every moment, the wheel and each lost star. Writing recordings as JSON and reading them back is only tested.
-- A save writes only by one update of the file, and never to a logbook that was unusable at the start. The logbook that it encodes has each run that it read from the file, or a better one. That an update is all or nothing, and that games take turns, is only tested.
+- Driving an attempt's recording again, in the same depot, gives back every moment, the wheel, and whether you took over or used the spotter. Writing recordings as JSON and reading them back is only tested.
+- A save writes only by updating the file, and not at all if the file was found unusable at the start. The logbook that it encodes has each run that it has just read, or a better one. Finding that a file is unusable, that an update is all or nothing, and that games take turns are only tested.
 - Adding a park to a logbook leaves its waiting drive alone. Adding a quit replaces that with the attempt, or clears it if the attempt has parked or is at 0.0 m. A new game's attempt is the waiting drive. That every park and every quit is saved is only tested.
-- Opening or closing a best run's replay doesn't change your attempt. Taking over from one changes no best run, and costs the takeover's star, and the spotter's exactly if that run had lost it.
+- Opening or closing a best run's replay doesn't change your attempt. Taking over from an earlier moment of one changes no best run, counts as a takeover, and counts as using the spotter exactly if that run did.
 
 What the screen is told to draw. These proofs stop at the calls that paint a shape, a gauge or a mark. That the characters which come out are right, and reach the screen, is only tested.
 - The map is given the depot of the best run that you're watching, or else of your attempt, and then the rig at the moment that's chosen in the replay, or else the latest. The gauges are given that same rig. The wheel gauge is given that moment's wheel in the replay, and the live one otherwise.

@@ -61,7 +61,7 @@ pub fn LogbookFile.save_run(self, edit best: BestRuns, run: Attempt) -> Verdict 
 
 // Adds an entry to what the file holds by now, all at once, while other games wait.
 pub fn LogbookFile.save(self, edit best: BestRuns, entry: Entry) {
-  // Nothing is written but by one update, from a logbook that has lost none of the file's runs.
+  // Nothing is written but by an update, from a logbook that has lost none of the file's runs.
   claim never uses files except [io.update]
   claim before Logbook.encode(saved) {
     last logbook.decode returned found and best_runs.loses_only_to_better(found.best, saved.best)
