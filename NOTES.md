@@ -1,7 +1,7 @@
 # Notes
 
 ## Open questions
-- Should a game start saving if its logbook is mended or removed while it's open? The ticket says that the saves of a game with an unusable logbook fail, so they fail until it quits. A logbook that goes bad during a game is tried again at each save.
+- Should a hitch's label be left out when there's no room for it on the left, as when the rig is hard against the fence at the map's edge? For now it's kept, in the nearest place that has room, which may be on the right.
 
 ## Rules that must always hold
 1. Each trailer follows its hitch as a real one does. It stays coupled, and its tires never slide sideways.
@@ -24,12 +24,16 @@
 - The narrowest gap under 1 m gets a warning, unless the line is taken by the spotter, the score or the start of a jackknife. If the rig has stopped with a corner outside the bay, and the gap is at a place on the gray, the corner is named instead.
 - The close-up follows the last hitch. It centers on a crash, and pans as far as it must to show a `!`, or the `◆` at its moment.
 - The spotter knows one way into each depot, and gives up on a rig that can neither safely back in by it nor pull forward. Once a rig is going forward, it's kept going for at least 4 m if there's room. The spotter's route is dotted on the map, except in the replay, where it would cover the tracks.
+- G turns the angles on or off wherever the map is shown, and changes nothing else. They're off when the game opens, then stay as I set them, and aren't saved.
+- With the angles on, each hitch has a label that says what its gauge says, in its trailer's color. It's 5 m out from the hitch, on the left of the unit that pulls it.
+- By rules 2 and 4, a label never covers the rig, an outline, a mark, a name or another label. It moves to the nearest place that has room, and goes up to 2 m further for open ground. On scenery it's a dark blue sign, which still shows as solid. It may cover tracks and the spotter's route.
+- A label is left out only if both its hitch and its usual place are out of view, or the terminal is so small that the map has no room.
 - Every depot is open from the start.
 - Each depot keeps its best parked run, saved as I park: more stars, then fewer shunts, then less distance. A tie keeps the old run, and between two games the old one is the one that was saved first.
 - A park is judged and saved once. Coming back to a parked rig from the menu or the replay isn't another park, but taking over in the bay is.
 - Taking over from a best run replaces my attempt. It always costs the takeover's star, and costs the spotter's exactly if that run had a spotter.
 - A quit keeps my own attempt as the waiting drive, even while I'm watching a best run, unless it has parked or is at 0.0 m. Then it clears the waiting drive. Parking or being killed leaves that as it was.
 - A rig that's still rolling in the bay when I quit hasn't parked. It waits, and parks when Esc returns to it.
-- A logbook that can't be read, isn't whole or holds a drive that the rules don't allow is never written to. With no HOME and no `--logbook`, the game plays as it does with such a logbook.
+- A logbook that can't be read, isn't whole or holds a drive that the rules don't allow is never written to. A game that finds it so when it opens saves nothing, even if the file is then mended or removed. One that goes bad during a game is tried again at each save. With no HOME and no `--logbook`, the game plays as it does with such a logbook.
 - A game sees another game's runs when it starts, and each time that it saves. A save fails if another game keeps it waiting for 3 s.
 - A save that fails at a quit doesn't change the exit code.
