@@ -27,6 +27,7 @@ pub table Paint | layer: Layer | rgb: Rgb {
   straw         | :scenery     | rgb(0xc8_a8_48)
   leaves        | :scenery     | rgb(0x68_88_58)
   stone         | :scenery     | rgb(0xb0_a0_88)
+  sign          | :scenery     | rgb(0x20_30_80)
   drawbar       | :rig         | rgb(0xd0_d0_d0)
   truck         | :rig         | rgb(0xf8_f8_f0)
   windscreen    | :rig         | rgb(0x30_58_88)

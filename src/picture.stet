@@ -2,7 +2,7 @@
 import extra/tui { Color, Frame, Style }
 import ./geometry { Point, Shape, point }
 import ./glyphs { Mask, across, down, samples_per_cell }
-import ./paint { Paint, blend }
+import ./paint { Layer, Paint, blend }
 
 // A cell is taken to be twice as tall as it's wide.
 pub data Camera { columns: Size, rows: Size, center: Point, meters_per_column: F64 }
@@ -44,6 +44,7 @@ type Cell {
   dots: u8 = 0,
   dot_color: Color = :usual,
   letter: (Char, Color)? = none,
+  is_reserved: Bool = false,
 }
 
 pub type Picture { pub readonly camera: Camera, cells: List<Cell> }
@@ -98,6 +99,55 @@ pub fn Picture.label(edit self, spot: Point, name: Str, color: Color) {
   if not @cells[first..first + letters.size].all(cell => cell.is_plain()) { return }
   for position, letter in letters { @cells[first + position].letter = (letter, color) }
 }
+
+// Keeps notes off the cell that shows this place.
+pub fn Picture.reserve(edit self, spot: Point) {
+  (column, row) = @camera.cell_at(spot) else return
+  @cells[row * @camera.columns + column].is_reserved = true
+}
+
+// Writes a note as near to this place as there's room. A bright color would be lost on pale
+// scenery, so there it's on a dark sign, which is just as solid.
+pub fn Picture.note(edit self, spot: Point, text: Str, color: Color) {
+  letters = text.char_list()
+  first = @room_near(spot, letters.size) else return
+  for position, letter in letters {
+    edit cell = @cells[first + position]
+    cell.letter = (letter, color)
+    if cell.is_all(:scenery) { cell.samples = [:sign; samples_per_cell] }
+  }
+}
+
+// A note goes this many meters out of its way to be on open ground, and not on scenery.
+const detour = 2.0
+
+// Returns the first cell of the best place for a note. That's all ground or all scenery, so that
+// the note hides no outline and none of the rig.
+fn Picture.room_near(self, spot: Point, width: Size) -> Int? {
+  var best: Int? = none, least = F64.infinity()
+  for row in 0..@camera.rows {
+    line = @cells[row * @camera.columns..(row + 1) * @camera.columns]
+    for column in 0..=line.size - width {
+      middle = @camera.on_ground(F64(column) + F64(width) / 2.0, F64(row) + 0.5)
+      under = line[column..column + width]
+      is_scenery = under.all(cell => cell.is_all(:scenery))
+      cost = (middle - spot).length() + if is_scenery { detour } else { 0.0 }
+      if cost >= least or not (is_scenery or under.all(cell => cell.is_open())) { continue }
+
+      // A cell to spare at each end keeps it from running into other writing.
+      spaced = line[max(column - 1, 0)..min(column + width + 1, line.size)]
+      if spaced.all(cell => cell.letter is none and not cell.is_reserved) {
+        (best, least) = (row * @camera.columns + column, cost)
+      }
+    }
+  }
+
+  best
+}
+
+fn Cell.is_all(self, layer: Layer) -> Bool { @samples.all(paint => paint.layer == layer) }
+
+fn Cell.is_open(self) -> Bool { @is_plain() and @is_all(:ground) }
 
 fn Cell.is_plain(self) -> Bool { @samples.all(paint => paint == @samples[0]) }
 
