@@ -21,6 +21,7 @@ pub type App {
   pub readonly watched: Attempt? = none,  // A best run that the replay shows, over the menu.
   pub replay: Replay? = none,             // This is none while the player is at the wheel.
   pub is_zoomed: Bool = false,
+  pub shows_angles: Bool = false,
   pub readonly spotter: Spotter? = none,
   pub readonly best: BestRuns,
   pub readonly verdict: Verdict? = none,  // This is none until the attempt has parked.

@@ -165,6 +165,40 @@ test "a drive waits for the next game, without its spotter or the spotter's star
   })
 }
 
+// Returns the lines of the map.
+fn OpenGame.map(self) -> Text { @screen().lines()[1..20].join("\n") }
+
+test "the angles are off in the next game, and leave no trace in the logbook" with scenarios {
+  on_machine(() => {
+    first = OpenGame()
+    first.press("\rgnmg{down}\r")
+    expect first.map().contains("2°R")
+    first.back(0, 10)
+    first.quit()
+    saved_with_angles = read_file(logbook_at_home)
+
+    second = OpenGame()
+    expect second.shows("A drive is waiting at Wool Shed")
+    second.press("\x1b")
+    expect second.shows(" 1.0 m ") and not second.map().contains("°")
+    second.quit()
+    expect read_file(logbook_at_home) == saved_with_angles
+  })
+}
+
+test "the labels can be read on a terminal with no colors" with scenarios {
+  run_as_written()
+  scenarios.run(main.main, autostart: false, settings: ["NO_COLOR=1"], () => {
+    game = OpenGame()
+    game.press("{down.repeat(5)}\rg")
+    expect game.map().count(" 0° ") == 1 and game.map().count(" 1°R ") == 2
+    game.back(2, 50)
+    expect [" 23°R ", " 12°L ", " 9°R "].all(label => game.map().contains(label))
+    expect ["38;", "96m"].all(color => not game.process.terminal_output().contains(color))
+    game.quit()
+  })
+}
+
 // Backs 1 m at Two Up, and then turns the wheel.
 fn game_at_two_up() -> OpenGame {
   game = OpenGame()

@@ -37,7 +37,7 @@ fn Gauge.draw(self, edit frame: Frame, title: Str, style: Style, value: F64, nee
 }
 
 // Rounds toward zero, so that a hitch reads 75° only once it has jackknifed.
-fn reading(degrees: F64) -> Text {
+pub fn reading(degrees: F64) -> Text {
   whole = degrees.abs().floor()
   side = if whole == 0.0 { " " } else if degrees > 0.0 { "L" } else { "R" }
   "{whole.to_fixed(0).pad_start(2)}°{side}"

@@ -18,7 +18,7 @@ const instructions: [Str] = [
   "←→ or A D  steer         C  center the wheel   R  replay and take over",
   "↓ or S     creep back    Z  zoom in or out     N  start again",
   "↑ or W     pull forward  H  call the spotter   M  this menu",
-  "Space      stop                                Q  quit",
+  "Space      stop          G  angles on the map  Q  quit",
 ]
 
 pub fn draw(app: App, selected: Size) {

@@ -2,6 +2,7 @@
 // decoration stays inside that shape.
 import ./attempt { History }
 import ./depot { Depot, Obstacle, Waypoint }
+import ./gauges
 import ./geometry { Point, Pose, Rectangle, Shape, point }
 import ./paint { Layer, Paint, blend, unit_paint }
 import ./picture { Camera, Picture }
@@ -133,4 +134,21 @@ pub fn paint_rig(edit picture: Picture, rig: Rig) {
   truck = rig.body(0)
   middle = Pose { ..truck.middle, at: truck.middle.offset(1.0) }
   picture.fill(:rectangle(Rectangle { middle, length: 0.9, width: truck.width }), :windscreen)
+}
+
+// A hitch's label is this many meters out from it, on the left of the unit that pulls it.
+const label_reach = 5.0
+
+// Labels each hitch with its gauge's reading. This comes last, so that the labels can keep clear of
+// all the rest.
+pub fn label_hitches(edit picture: Picture, rig: Rig) {
+  camera = picture.camera
+  for trailer in 1..=rig.trailers() {
+    hitch = Pose { at: rig.hitch(trailer), facing: rig.axles[trailer - 1].facing }
+    spot = hitch.offset(0.0, label_reach)
+    if camera.cell_at(hitch.at) is none and camera.cell_at(spot) is none { continue }
+
+    reading = gauges.reading(rig.hitch_degrees(trailer))
+    picture.note(spot, reading.trim(), unit_paint(trailer).rgb.color())
+  }
 }

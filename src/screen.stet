@@ -217,14 +217,18 @@ fn draw_map(edit frame: Frame, app: App, remark: Remark) {
     scene.paint_route(edit picture, spotter.route)
   }
 
-  scene.paint_rig(edit picture, attempt.history[app.moment()].rig)
-  picture.draw(edit frame)
-
-  if app.origin() is some(origin) {
-    hitch = attempt.history[origin.moment].rig.hitch(origin.trailer)
-    mark(edit frame, camera, hitch, fold_mark, :warning)
+  current = attempt.history[app.moment()].rig
+  scene.paint_rig(edit picture, current)
+  fold = app.origin().map(origin => attempt.history[origin.moment].rig.hitch(origin.trailer))
+  if app.shows_angles {
+    if fold is some(spot) { picture.reserve(spot) }
+    if remark.spot is some(spot) { picture.reserve(spot) }
+    scene.label_hitches(edit picture, current)
   }
 
+  picture.draw(edit frame)
+
+  if fold is some(spot) { mark(edit frame, camera, spot, fold_mark, :warning) }
   if remark.spot is some(spot) {
     mark(edit frame, camera, spot, if remark.tone is :bad { "X" } else { "!" }, remark.tone)
   }

@@ -62,6 +62,27 @@ pub fn find_all(map: [List<Cell>], mark: Char) -> List<(Size, Size)> {
   found
 }
 
+// A reading on the map, such as 24°L. Its column is its first, and its color that of its letters.
+pub data Label { text: Text, column: Size, row: Size, color: Color }
+
+pub fn labels(map: [List<Cell>]) -> List<Label> {
+  find_all(map, '°').map(((sign, row)) => {
+    line = map[row]
+    var column = sign
+    while column > 0 and line[column - 1].char.is_digit() { column -= 1 }
+    has_side = line.get(sign + 1) is some(next) and next.char is 'L' | 'R'
+    letters = line[column..sign + 1 + Int(has_side)]
+    inks =
+      letters.map(cell => if cell.style.reverse { cell.style.background } else { cell.style.color })
+    expect inks.all(color => color == inks[0])
+    Label { text: letters.map(cell => "{cell.char}").join(""), column, row, color: inks[0] }
+  })
+}
+
+pub fn Label.middle(self, camera: Camera) -> Point {
+  camera.on_ground(F64(@column) + F64(@text.char_count()) / 2.0, F64(@row) + 0.5)
+}
+
 type Thing = dirt | bay | obstacle | part(Part)
 
 table layer(thing: Thing) -> Layer {

@@ -28,6 +28,7 @@ pub fn show(edit app: App, save_run: fn(edit BestRuns, Attempt) -> Verdict) {
   }
 
   if is_pressed('z') { app.is_zoomed = not app.is_zoomed }
+  if is_pressed('g') { app.shows_angles = not app.shows_angles }
   keys = if app.replay is none { play(edit app) } else { review(edit app) }
   app.log_run(save_run)
   screen.draw(app, keys)
