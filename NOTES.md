@@ -26,7 +26,7 @@
 - The spotter knows one way into each depot, and gives up on a rig that can neither safely back in by it nor pull forward. Once a rig is going forward, it's kept going for at least 4 m if there's room. The spotter's route is dotted on the map, except in the replay, where it would cover the tracks.
 - G turns the angles on or off wherever the map is shown, and changes nothing else. They're off when the game opens, then stay as I set them, and aren't saved.
 - With the angles on, each hitch has a label that says what its gauge says, in its trailer's color. It's 5 m out from the hitch, on the left of the unit that pulls it.
-- By rules 2 and 4, a label never covers the rig, an outline, a mark, a name or another label. It moves to the nearest place that has room, and goes up to 2 m further for open ground. On scenery it's a dark blue sign, which still shows as solid. It may cover tracks and the spotter's route.
+- By rules 2 and 4, a label never covers the rig, the outline of anything solid, a mark, a name or another label. It moves to the nearest place that has room. It goes up to 2 m further for open ground, and up to 5 m further to stay on the left and nearest to its own hitch. On scenery it's a dark blue sign, which still shows as solid. It may cover tracks, the spotter's route and a sliver of the bay's edge.
 - A label is left out only if both its hitch and its usual place are out of view, or the terminal is so small that the map has no room.
 - Every depot is open from the start.
 - Each depot keeps its best parked run, saved as I park: more stars, then fewer shunts, then less distance. A tie keeps the old run, and between two games the old one is the one that was saved first.

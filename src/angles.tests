@@ -1,9 +1,14 @@
 // These tests play by the keys, and read the hitches' labels back from the map.
-import ./fixtures
+import ./app { Job }
+import ./attempt { Attempt }
+import ./depot
+import ./depots
+import ./fixtures { drive }
 import ./geometry { Point }
-import ./paint { unit_paint }
+import ./paint { Paint, unit_paint }
 import ./picture { Camera }
-import ./player { Game, down, right }
+import ./player { Game, down, left, right }
+import ./rig { Gear, Notch }
 import ./scene
 import ./sight { Label }
 
@@ -149,4 +154,161 @@ test "G works after a park, and after a crash" {
   game.back(8, 50)
   game.press("g")
   expect game.shows("JACKKNIFE") and game.shows("Hitch 1 {game.label(1).text}")
+}
+
+// Turns the angles on and off. Each label has to agree with its gauge, and they have to leave all
+// the rest of the screen alone, along with every mark, name and outline.
+fn Game.expect_harmless_labels(edit self) {
+  (screen, bare) = (sight.cells(@frame()), @map())
+  @press("g")
+  var map = @map()
+  if not @app.is_zoomed {
+    (place, current) = (copy @app.shown().depot, copy @app.shown().history[@app.moment()].rig)
+    expect @readings().size == place.trailers
+    expect sight.misdrawn(map, @overview(place), current, place) == []
+  }
+
+  expect sight.lost_with_fewer_colors(map) == []
+  gauges = @line_with("Wheel ")
+  titles = gauges.words().list()
+  for label in sight.labels(map) {
+    hitch = [1, 2, 3].first_where(unit => unit_paint(unit).rgb.color() == label.color)
+      else panic("it has no trailer's color")
+    expect titles[3 * hitch - 1..3 * hitch + 2].join(" ") == "Hitch {hitch} {label.text}"
+    for column in label.column..label.column + label.text.char_count() {
+      covered = bare[label.row][column]
+      expect not covered.is_mark() and covered.char is not 'A'..='Z' | 'a'..='z'
+      map[label.row][column] = covered
+    }
+  }
+
+  expect map == bare
+  @press("g")
+  expect sight.cells(@frame()) == screen
+}
+
+type HeadStart = Int where 0 <= it <= 500
+type Steps = Int where 1 <= it <= 150
+
+test "wherever the rig is, the labels agree with the gauges and hide nothing" (
+  job: Job,
+  head_start: HeadStart,
+  moves: [(Gear, Notch, Steps); 2],
+) {
+  set_time_limit(120s)
+  var game = Game.at_job(job)
+  fixtures.back_in(edit game.app.attempt, head_start)
+  for (gear, wheel, steps) in moves { drive(edit game.app.attempt, gear, wheel, steps) }
+
+  // In the overview and the close-up, now and 2 m earlier.
+  for keys in ["", "z", "r{left}{left}", "z"] {
+    game.press(keys)
+    game.expect_harmless_labels()
+  }
+}
+
+test "all the way into every bay, each label is on the left, and nearest to its own hitch" {
+  set_time_limit(120s)
+  job = each(0..depots.all.size)
+  var game = Game.at_job(job)
+  game.press("g")
+  camera = game.overview(depots.all[job])
+  for steps in 0..depots.all[job].route().size by 10 {
+    game.app.attempt = Attempt.new(depots.all[job])
+    fixtures.back_in(edit game.app.attempt, steps)
+    current = copy game.app.attempt.rig()
+    hitches = List.filled_by(current.trailers(), index => current.hitch(index + 1))
+    for tower, hitch in hitches {
+      middle = game.label(tower + 1).middle(camera)
+      expect current.axles[tower].local(middle).y > 2.0 and (middle - hitch).length() < 8.0
+      expect hitches.find_min_by(other => (middle - other).length()) == tower
+    }
+  }
+}
+
+test "in the Wool Shed's bay the label is a sign on the shed, which is still solid" {
+  var game = Game.at_job(1)
+  game.app.attempt = fixtures.parked(1)
+  game.expect_harmless_labels()
+  game.press("g")
+  label = game.label(1)
+  style = game.map()[label.row][label.column].style
+  expect style.reverse and style.color == Paint.sign.rgb.color()
+}
+
+test "a rig that has the fence hard on its left keeps its labels, and the fence" {
+  var place = fixtures.yard(3)
+  place.bay = depot.bay_for(3, fixtures.pose(5.0, 48.5), 3.0)
+  var game = Game.at(place)
+  expect game.shows("0.25 m from the fence")
+  game.expect_harmless_labels()
+}
+
+test "a label steps aside for the mark of where a jackknife began" {
+  var game = Game.at(fixtures.yard(1))
+
+  // It jackknifes 5 m to the left of where it first drove.
+  drive(edit game.app.attempt, :forward, 0, 100)
+  drive(edit game.app.attempt, :backward, 0, 250)
+  for wheel in [3, -3, 0] { drive(edit game.app.attempt, :forward, wheel, 85) }
+  drive(edit game.app.attempt, :backward, -8, 200)
+  expect game.shows("JACKKNIFE")
+  game.press("r\x1b[H")
+  for _ in 0..=10 {
+    game.expect_harmless_labels()
+    game.press(right)
+  }
+}
+
+test "a hitch that the close-up has cut off has no label" {
+  var place = fixtures.yard(3)
+  place.bay = depot.bay_for(3, fixtures.pose(50.0, 2.0, 90.0), 5.0)
+  place.way_out = [depot.Leg { meters: 5, wheel: 0 }]
+  var game = Game.at(place)
+  game.press("gz{down}")
+  expect sight.labels(game.map()).size == 2
+  expect game.label(2).text == "0°" and game.label(3).text == "0°"
+}
+
+test "the angles survive a terminal that's too small for them" {
+  var game = Game.at_job(6)
+  game.press("g")
+  before = game.readings()
+  game.session.resize((each(1, 3, 12), each(1, 6, 8)))
+  _ = game.frame()
+  game.session.resize((80, 24))
+  expect game.readings() == before
+}
+
+table Press   | keys: Str {
+  steer_left  | "aa"
+  steer_right | "dd"
+  back        | "s"
+  forward     | "w"
+  space       | " "
+  replay      | "r"
+  enter       | "\r"
+  spotter     | "h"
+  restart     | "n"
+  menu        | "m"
+  watch       | "b"
+}
+
+type Presses = List<(Press, Bool)> where it.size <= 8
+
+test "a game in which G is pressed goes just as one in which it isn't" (presses: Presses) {
+  set_time_limit(120s)
+  var plain = Game.new(40, 12), angled = Game.new(40, 12)
+  fixtures.back_in(edit plain.app.attempt, 300)
+  fixtures.back_in(edit angled.app.attempt, 300)
+  for (press, has_g) in presses {
+    plain.press(press.keys)
+    angled.press(press.keys + if has_g { "g" } else { "" })
+    plain.wait(2)
+    angled.wait(2)
+
+    var rest = copy angled.app
+    rest.shows_angles = false
+    expect rest == plain.app
+  }
 }

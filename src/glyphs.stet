@@ -49,7 +49,7 @@ fn differences(a: Mask, b: Mask) -> Int { Int((a ^ b).count_ones()) }
 pub fn nearest_block(ink: Mask) -> Glyph { best_block(ink).0 }
 
 // A block looks more solid than dots, so it's kept if it has no more samples wrong than this.
-const near_enough = 8
+pub const near_enough = 8
 
 // Falls back on Braille dots if they fit where no block does, or if the nearest block would leave
 // out something thin, such as a drawbar.

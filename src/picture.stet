@@ -1,8 +1,8 @@
 // A view of the ground from above. Shapes are painted in meters, and come out as characters.
 import extra/tui { Color, Frame, Style }
 import ./geometry { Point, Shape, point }
-import ./glyphs { Mask, across, down, samples_per_cell }
-import ./paint { Layer, Paint, blend }
+import ./glyphs { Mask, across, down, near_enough, samples_per_cell }
+import ./paint { Paint, blend }
 
 // A cell is taken to be twice as tall as it's wide.
 pub data Camera { columns: Size, rows: Size, center: Point, meters_per_column: F64 }
@@ -106,33 +106,31 @@ pub fn Picture.reserve(edit self, spot: Point) {
   @cells[row * @camera.columns + column].is_reserved = true
 }
 
-// Writes a note as near to this place as there's room. A bright color would be lost on pale
-// scenery, so there it's on a dark sign, which is just as solid.
-pub fn Picture.note(edit self, spot: Point, text: Str, color: Color) {
+// Writes a note where there's room, and its middle is the fewest `meters_off`. A bright color would
+// be lost on pale scenery, so there it's on a dark sign, which is just as solid.
+pub fn Picture.note(edit self, text: Str, color: Color, meters_off: fn(Point) -> F64) {
   letters = text.char_list()
-  first = @room_near(spot, letters.size) else return
+  first = @room_for(letters.size, meters_off) else return
   for position, letter in letters {
     edit cell = @cells[first + position]
     cell.letter = (letter, color)
-    if cell.is_all(:scenery) { cell.samples = [:sign; samples_per_cell] }
+    cell.samples = [cell.backing() else panic("there's room here"); samples_per_cell]
   }
 }
 
 // A note goes this many meters out of its way to be on open ground, and not on scenery.
 const detour = 2.0
 
-// Returns the first cell of the best place for a note. That's all ground or all scenery, so that
-// the note hides no outline and none of the rig.
-fn Picture.room_near(self, spot: Point, width: Size) -> Int? {
+// Returns the first cell of the best place for a note.
+fn Picture.room_for(self, width: Size, meters_off: fn(Point) -> F64) -> Int? {
   var best: Int? = none, least = F64.infinity()
   for row in 0..@camera.rows {
     line = @cells[row * @camera.columns..(row + 1) * @camera.columns]
     for column in 0..=line.size - width {
-      middle = @camera.on_ground(F64(column) + F64(width) / 2.0, F64(row) + 0.5)
+      var cost = meters_off(@camera.on_ground(F64(column) + F64(width) / 2.0, F64(row) + 0.5))
       under = line[column..column + width]
-      is_scenery = under.all(cell => cell.is_all(:scenery))
-      cost = (middle - spot).length() + if is_scenery { detour } else { 0.0 }
-      if cost >= least or not (is_scenery or under.all(cell => cell.is_open())) { continue }
+      if under.any(cell => cell.samples[0].layer is :scenery) { cost += detour }
+      if cost >= least or under.any(cell => cell.backing() is none) { continue }
 
       // A cell to spare at each end keeps it from running into other writing.
       spaced = line[max(column - 1, 0)..min(column + width + 1, line.size)]
@@ -145,9 +143,15 @@ fn Picture.room_near(self, spot: Point, width: Size) -> Int? {
   best
 }
 
-fn Cell.is_all(self, layer: Layer) -> Bool { @samples.all(paint => paint.layer == layer) }
-
-fn Cell.is_open(self) -> Bool { @is_plain() and @is_all(:ground) }
+// Returns the paint to put behind a note's letter here, or none if that would hide something. The
+// bay's edge is only paint, so a sliver of it may go, as it may when a glyph is chosen.
+fn Cell.backing(self) -> Paint? {
+  if @samples.all(paint => paint.layer is :scenery) { return :sign }
+  if @samples.any(paint => paint.layer is not :ground) { return none }
+  gray = @samples.count(paint => paint is :bay)
+  if gray <= near_enough { return :dirt }
+  if samples_per_cell - gray <= near_enough { :bay } else { none }
+}
 
 fn Cell.is_plain(self) -> Bool { @samples.all(paint => paint == @samples[0]) }
 

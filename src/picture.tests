@@ -46,9 +46,13 @@ test "a gap between the rig and a wall shows, even inside one cell" {
   expect run.text == "▄▄▄▄▄▄" and run.style.background == blend([:iron, :dirt]).color()
 }
 
+fn Picture.note_near(edit self, spot: Point, text: Str) {
+  @note(text, :red, middle => (middle - spot).length())
+}
+
 // Writes a note, by default for the top row, and returns the column and row where it begins.
 fn Picture.try_note(edit self, spot: Point = point(2.5, 5.0)) -> List<(Size, Size)> {
-  @note(spot, "3°R", :red)
+  @note_near(spot, "3°R")
   sight.find_all(sight.cells(drawn(self)), '3')
 }
 
@@ -66,11 +70,18 @@ test "a note moves off the rig, and off the edge of a shed or of the bay" {
   expect picture.try_note() == [(1, 1)]
 }
 
+test "a note may cover a sliver of the bay's edge, but not of anything solid" {
+  (paint, south) = (each(Paint.bay, :iron, :first), each(4.25, 5.75))
+  var picture = Picture.new(camera)
+  picture.fill(block(:shed, 0.0, south, 6.0, 9.0).shape, paint)
+  expect picture.try_note() == [(1, if paint is :bay { 0 } else { 1 })]
+}
+
 test "a note keeps a cell away from other writing, and from a place that's reserved" {
   var picture = Picture.new(camera)
   match each("name", "note", "mark") {
     "name" => picture.label(point(0.5, 5.0), "A", :red)
-    "note" => picture.note(point(0.5, 5.0), "A", :red)
+    "note" => picture.note_near(point(0.5, 5.0), "A")
     else => picture.reserve(point(0.5, 5.0))
   }
 
@@ -90,7 +101,7 @@ test "a note takes open ground that's near, and otherwise a sign on the scenery"
 
 test "a note that has no room is left out" {
   var picture = Picture.new(camera)
-  picture.note(point(3.0, 3.0), "too long", :red)
+  picture.note_near(point(3.0, 3.0), "too long")
   expect drawn(picture).text().is_blank()
   picture.fill(block(:shed, 2.0, 0.0, 4.0, 6.0).shape, :first)
   expect picture.try_note() == []

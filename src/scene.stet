@@ -140,15 +140,20 @@ pub fn paint_rig(edit picture: Picture, rig: Rig) {
 const label_reach = 5.0
 
 // Labels each hitch with its gauge's reading. This comes last, so that the labels can keep clear of
-// all the rest.
+// all the rest. One that has to move avoids the right side, and the other hitches.
 pub fn label_hitches(edit picture: Picture, rig: Rig) {
   camera = picture.camera
+  hitches = List.filled_by(rig.trailers(), index => rig.hitch(index + 1))
   for trailer in 1..=rig.trailers() {
     hitch = Pose { at: rig.hitch(trailer), facing: rig.axles[trailer - 1].facing }
     spot = hitch.offset(0.0, label_reach)
     if camera.cell_at(hitch.at) is none and camera.cell_at(spot) is none { continue }
 
     reading = gauges.reading(rig.hitch_degrees(trailer))
-    picture.note(spot, reading.trim(), unit_paint(trailer).rgb.color())
+    picture.note(reading.trim(), unit_paint(trailer).rgb.color(), middle => {
+      is_misleading = hitch.local(middle).y < 0.0
+        or hitches.any(other => (middle - other).length() < (middle - hitch.at).length())
+      (middle - spot).length() + if is_misleading { label_reach } else { 0.0 }
+    })
   }
 }
