@@ -142,6 +142,14 @@ const label_reach = 5.0
 // Labels each hitch with its gauge's reading. This comes last, so that the labels can keep clear of
 // all the rest. One that has to move avoids the right side, and the other hitches.
 pub fn label_hitches(edit picture: Picture, rig: Rig) {
+  // A label in a trailer's color has the reading of that trailer's hitch.
+  claim before Picture.note(_, text, color, _) {
+    any trailer in 1..=rig.trailers() {
+      color == unit_paint(trailer).rgb.color()
+        and text == gauges.reading(rig.hitch_degrees(trailer)).trim()
+    }
+  }
+
   camera = picture.camera
   hitches = List.filled_by(rig.trailers(), index => rig.hitch(index + 1))
   for trailer in 1..=rig.trailers() {

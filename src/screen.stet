@@ -196,6 +196,12 @@ fn draw_map(edit frame: Frame, app: App, remark: Remark) {
 
   claim before scene.paint_depot(_, place) { identical(place, subject(app).depot) }
 
+  // That rig's hitches are labeled exactly when the angles are on.
+  claim if app.shows_angles { scene.label_hitches called } else { Picture.note never called }
+  claim before scene.label_hitches(_, labeled) {
+    identical(labeled, chosen(app).rig) and scene.paint_rig called and Picture.draw never called
+  }
+
   // An X is drawn for an alarm, at its place, and for nothing else.
   claim before mark(_, _, at, symbol, _) {
     if symbol == "X" {
