@@ -24,9 +24,12 @@ Get the whole rig into the gray bay, facing out, and stop. You crash if any part
 | J | | Jump to the `◆` where the jackknife began |
 | T | | Show one trailer's tracks at a time |
 | Home, End | | Jump to either end |
+| G | Show or hide each hitch's angle on the map | The same |
 | Z, Q | Zoom, quit | The same |
 
 Left and right are the driver's. Each hitch's gauge leans the way its trailer has swung, and a hollow needle shows where it will be after you back 2 m more. Steer toward the first needle to straighten the first trailer. Each trailer steers the next in the same way, so with three you have to act early. Pulling forward straightens them all.
+
+G puts each gauge's reading on the map, such as `24°L`, in its trailer's color. The label is about 5 m out from the hitch, on the left of the truck or trailer that pulls it. It steps aside for the rig, a mark or the outline of anything solid, so hard against the fence it may have to go on the right. The angles are off when the game opens, and cost no star.
 
 You win a star for parking, one for doing without the spotter, and one for doing without a takeover.
 
@@ -61,6 +64,7 @@ The logbook:
 What the screen is told to draw. These proofs stop at the calls that paint a shape, a gauge or a mark. That the characters which come out are right, and reach the screen, is only tested.
 - The map is given the depot of the best run that you're watching, or else of your attempt, and then the rig at the moment that's chosen in the replay, or else the latest. The gauges are given that same rig. The wheel gauge is given that moment's wheel in the replay, and the live one otherwise.
 - Every obstacle, body and drawbar is painted from the shape that the judge tests. The bay's gray is painted from the rectangle that parking is judged by, before any obstacle.
+- The hitches of the map's rig are sent to be labeled exactly when the angles are on. Any label that's asked for has a trailer's color, and the reading of that trailer's hitch. That each hitch gets one, where it goes, and that its gauge reads the same are only tested.
 - An `X` is asked for exactly when the rig on the screen has crashed. Its place is a hitch that has folded, or the point of a part that's nearest to an obstacle which it touches.
 
 ## What's only tested
@@ -69,6 +73,7 @@ What the screen is told to draw. These proofs stop at the calls that paint a sha
 - The map agrees with the judge. Each character of the real screen is read back, while driving, in the close-up and in the replay. The outline of the rig, the scenery or the bay is right to within a third of the cell, and each trailer has its own color. Where the rig and scenery share a cell, the rig is drawn and the scenery only tints the rest. A mark covers its cell. The overview has the whole yard in it. The close-up may cut off either end of the rig, but shows the mark that the words are about.
 - The rig, the scenery, the bay and the tracks stand out from the ground with 256 colors or 16. With none, the bay is dotted, and scenery can't be seen in a cell that it shares with the rig.
 - The `X` and its words, for each hitch, corner and drawbar, and the `!` for a close call or a corner outside the bay.
-- The replay's dots on open dirt are just where the tires rolled. There are none in a cell that has an edge in it, such as the bay's. The timeline, and finding where a jackknife began.
+- The hitches' labels agree with the gauges, and hide no mark, no name, none of the rig and no solid outline. Along each depot's way in, at 80 by 24, each is on the left and nearest to its own hitch. G changes nothing else on the screen, in a drive or in the logbook.
+- The replay's dots on open dirt are just where the tires rolled, unless a label covers them. There are none in a cell that has an edge in it, such as the bay's. The timeline, and finding where a jackknife began.
 - The keys, the speeds, the gauges and how many stars you win. Generated keys are played on the game and on a plain model, and the screen is compared with the model after each move.
 - The logbook, through the real keys and screen: what you're told, each way of quitting, and files that are damaged, missing or can't be written. On a simulated machine a game is killed, loses power and meets a failing disk as it saves, and three games save at once.

@@ -61,4 +61,9 @@ fn main() {
   write_long_drive()
   play([("", "waiting at The Last Job"), ("m", "5,143 shunts"), ("aa", "Wheel 10°L")])
   play([("", "waiting at The Last Job"), ("m", "Wheel 10°L"), ("r\x1b[H", " 0.0 m of 5143.0 m")])
+  play([
+    ("", "waiting at The Last Job"),
+    ("mgaa", "Wheel 20°L"),
+    ("zr\x1b[H", " 0.0 m of 5143.0 m"),
+  ])
 }
