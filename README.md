@@ -43,28 +43,28 @@ Quitting by Q, Ctrl-C or closing the terminal keeps a drive that has begun and h
 The logbook is `~/.road-train-logbook`, or the file given by `--logbook FILE`, and several games may share it. If a save fails you're told "Not saved", and the next park or quit tries again. If the menu says that the logbook can't be used, that game saves nothing and leaves the file alone. Move the file away, and open the game again, to start a new one.
 
 ## What's proved
-The proofs take the geometry as given: how a step moves a rig, the angle at a hitch, where a body or a hitch is, whether shapes touch or hold a point, and which point of one is nearest to another. That's only tested. They don't rule out a panic.
+The proofs take the geometry as given: how a step moves a rig, the angle at a hitch, where a body or a hitch is, whether shapes touch or hold a point, and which point of one is nearest to another. That's only tested, and so is which key does what. The proofs don't rule out a bug that stops the program.
 
 The rules of the game:
 - A crash is called exactly when a hitch reaches 75°, or a body or a drawbar touches an obstacle, at the end of a 10 cm step. The hitch or part that's blamed really did so.
 - You've parked exactly when you're stopped, every corner of the truck and each trailer is in the bay, the truck faces out, and no moment of the attempt had a crash. An attempt earns stars exactly then.
 - A rig never drives on from a crash.
-- The history is one unbroken drive from the depot's start, however often you take over. Each step adds one moment, with the wheel and the gear that you used, and changes no earlier one.
-- Nothing in the replay changes the history, except taking over, and no key winds past its end.
+- Your attempt's history is one unbroken drive from the depot's start, however often you take over. Each step adds one moment, with the wheel and the gear that you used, and changes no earlier one.
+- Nothing in the replay changes that history, except taking over. No key winds a replay past its end.
 - Taking over keeps the history up to the chosen moment, and leaves the rig stopped there with the wheel as it was. It's refused only at the moment of a crash or a park.
 - Before the spotter calls a move, it's checked that a meter of it causes no crash. The check itself, and that the calls get you in, are only tested.
 
-The logbook:
-- Every best run has parked, in the depot that it's kept for. A run is taken in exactly when it has parked, and is its depot's first or is better by stars, then shunts, then distance. Counting those is only tested.
-- Driving an attempt's recording again, in the same depot, gives back every moment, the wheel, and whether you took over or used the spotter. Writing recordings as JSON and reading them back is only tested.
-- A save writes only by updating the file, and not at all if the file was found unusable at the start. The logbook that it encodes has each run that it has just read, or a better one. Finding that a file is unusable, that an update is all or nothing, and that games take turns are only tested.
-- Adding a park to a logbook leaves its waiting drive alone. Adding a quit replaces that with the attempt, or clears it if the attempt has parked or is at 0.0 m. A new game's attempt is the waiting drive. That every park and every quit is saved is only tested.
-- Opening or closing a best run's replay doesn't change your attempt. Taking over from an earlier moment of one changes no best run, counts as a takeover, and counts as using the spotter exactly if that run did.
+The logbook. These proofs stop short of the file. It's only tested that every park and quit is saved, that the file is read and written correctly, that an unusable one is noticed, that a save is all or nothing, and that games take turns.
+- Every best run has parked, in the depot that it's kept for. A run that's offered becomes the best exactly when it has parked, and is its depot's first or is better by stars, then shunts, then distance. Counting those is only tested.
+- A drive is kept as a list of its steps. Driving those again, in the same depot, gives back every moment, the wheel, and whether you took over or used the spotter.
+- A save keeps each best run that it has read, or a better one. It writes nothing if the file was found unusable when the game opened.
+- Logging a park leaves the waiting drive alone. Logging a quit replaces it with your attempt, or clears it if the attempt has parked or is at 0.0 m. A new game's attempt is the waiting drive.
+- Opening or closing a best run's replay doesn't change your attempt. Taking over from an earlier moment of one counts as a takeover, and as using the spotter exactly if that run did. The takeover itself changes no best run. But in the bay it parks you at once, and that park may be a new best.
 
 What the screen is told to draw. These proofs stop at the calls that paint a shape, a gauge or a mark. That the characters which come out are right, and reach the screen, is only tested.
 - The map is given the depot of the best run that you're watching, or else of your attempt, and then the rig at the moment that's chosen in the replay, or else the latest. The gauges are given that same rig. The wheel gauge is given that moment's wheel in the replay, and the live one otherwise.
 - Every obstacle, body and drawbar is painted from the shape that the judge tests. The bay's gray is painted from the rectangle that parking is judged by, before any obstacle.
-- The hitches of the map's rig are sent to be labeled exactly when the angles are on. Any label that's asked for has a trailer's color, and the reading of that trailer's hitch. That each hitch gets one, where it goes, and that its gauge reads the same are only tested.
+- Labels are asked for exactly when the angles are on, for the rig on the map. Each has a trailer's color, and is made from the angle of that trailer's hitch. It's only tested that each hitch gets one, in the right place, and that its number and its `L` or `R` are right and match the gauge.
 - An `X` is asked for exactly when the rig on the screen has crashed. Its place is a hitch that has folded, or the point of a part that's nearest to an obstacle which it touches.
 
 ## What's only tested
