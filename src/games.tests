@@ -306,6 +306,72 @@ test "a rig that's still rolling in the bay waits until Esc parks it" with scena
   })
 }
 
+// Returns the heading of the drive that a new game returns to, if one is waiting.
+fn waiting_in_next_game() -> Text? {
+  game = OpenGame()
+  is_waiting = game.shows("A drive is waiting")
+  game.press("\x1b")
+  heading = game.screen().lines()[0].words().list().join(" ")
+  game.kill()
+  if is_waiting { heading } else { none }
+}
+
+fn leave_the_15_m_drive() {
+  game = OpenGame()
+  game.press("\r")
+  for (wheel, steps) in first_21[..2] { game.back(wheel, steps) }
+  game.quit()
+}
+
+test "another game's drive outlasts my quit, unless I've driven too" with scenarios {
+  (keys, steps, waiting) =
+    each(("", 0, "Roadhouse 1.0 m"), ("s\r", 0, "Roadhouse 1.0 m"), ("s\r", 20, "Wool Shed 2.0 m"))
+
+  on_machine(() => {
+    (first, second) = (OpenGame(), OpenGame())
+    first.press("\r")
+    first.back(0, 10)
+    first.quit()
+    second.press(keys)
+    if steps > 0 { second.back(0, steps) }
+    second.quit()
+    expect waiting_in_next_game() == "{waiting} 0 shunts STOPPED"
+  })
+}
+
+test "a game that only turned the wheel undoes no driving, and wins back no star" with scenarios {
+  on_machine(() => {
+    leave_the_15_m_drive()
+    (first, second) = (OpenGame(), OpenGame())
+    first.press("\x1bh")
+    first.back(4, 60)
+    first.quit()
+    second.press("\x1ba")
+    second.quit()
+
+    third = OpenGame()
+    third.press("\x1b")
+    expect third.shows("Roadhouse") and third.shows(" 21.0 m ")
+    third.finish_with(10)
+    expect third.shows("PARKED! ★★☆")
+    third.quit()
+  })
+}
+
+test "a drive that another game has parked doesn't come back" with scenarios {
+  on_machine(() => {
+    leave_the_15_m_drive()
+    (first, second) = (OpenGame(), OpenGame())
+    first.press("\x1b")
+    first.back(4, 60)
+    first.finish_with(10)
+    first.quit()
+    second.quit()
+    expect waiting_in_next_game() is none
+    expect runs_in_next_game() == ["Roadhouse ★★★ 0 shunts, 31.0 m"]
+  })
+}
+
 // Opens a game that Esc will park, some steps beyond the middle of a job's bay. The logbook has a
 // run of 31.0 m for Roadhouse, and one for The Bore.
 fn game_about_to_park(job: Size, beyond: Int) -> OpenGame {
