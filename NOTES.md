@@ -13,6 +13,7 @@
 7. Every best run is a drive that really parks in its depot. It plays back step for step as I drove it, with the stars that it earned.
 8. A saved best run is lost only to a better one, even if the game is killed while saving, or two games share the logbook.
 9. Quitting and coming back never changes what happened, and never wins back a star.
+10. Quitting a game in which I did nothing never changes the waiting drive.
 
 ## Other rules
 - The rig backs at 1 m/s and pulls forward at 2.5 m/s, in steps of 10 cm. It starts and stops at once, and the wheel turns in notches of 5°, up to 40°.
@@ -32,7 +33,9 @@
 - Each depot keeps its best parked run, saved as I park: more stars, then fewer shunts, then less distance. A tie keeps the old run, and between two games the old one is the one that was saved first.
 - A park is judged and saved once. Coming back to a parked rig from the menu or the replay isn't another park, but taking over in the bay is.
 - Taking over from a best run replaces my attempt. It always costs the takeover's star, and costs the spotter's exactly if that run had a spotter.
-- A quit keeps my own attempt as the waiting drive, even while I'm watching a best run, unless it has parked or is at 0.0 m. Then it clears the waiting drive. Parking or being killed leaves that as it was.
+- A quit goes by my own attempt, even while I'm watching a best run. Parking or being killed leaves the waiting drive as it was.
+- The waiting drive is as a game found it only if its depot, its steps, its wheel and its lost stars are all the same.
+- My attempt has rolled in this game once it has gone a step here, even if I then take over from before that. Starting again, or taking over a best run, makes a new attempt that hasn't rolled.
 - A rig that's still rolling in the bay when I quit hasn't parked. It waits, and parks when Esc returns to it.
 - A logbook that can't be read, isn't whole or holds a drive that the rules don't allow is never written to. A game that finds it so when it opens saves nothing, even if the file is then mended or removed. One that goes bad during a game is tried again at each save. With no HOME and no `--logbook`, the game plays as it does with such a logbook.
 - A game sees another game's runs when it starts, and each time that it saves. A save fails if another game keeps it waiting for 3 s.

@@ -38,7 +38,9 @@ Each depot keeps its best run, which is saved as you park. More stars is better,
 
 B in the menu opens the selected depot's best run in the replay. Enter there replaces your attempt with that run, up to the moment on the screen. That counts as a takeover, and as using the spotter if the run did.
 
-Quitting by Q, Ctrl-C or closing the terminal keeps a drive that has begun and hasn't parked. In the next game, Esc returns to it.
+Quitting by Q, Ctrl-C or closing the terminal keeps a drive that has begun and hasn't parked. In the next game, Esc returns to it. Quitting at 0.0 m, or after parking, clears the waiting drive. Killing a game keeps nothing of an attempt that hasn't parked.
+
+If another game has changed the waiting drive since yours opened, your quit leaves that alone, unless you've rolled your present attempt in this game, and it's past 0.0 m and hasn't parked. Then yours replaces it, so the later of two such quits wins.
 
 The logbook is `~/.road-train-logbook`, or the file given by `--logbook FILE`, and several games may share it. If a save fails you're told "Not saved", and the next park or quit tries again. If the menu says that the logbook can't be used, that game saves nothing and leaves the file alone. Move the file away, and open the game again, to start a new one.
 
@@ -58,7 +60,7 @@ The logbook. These proofs stop short of the file. It's only tested that every pa
 - Every best run has parked, in the depot that it's kept for. A run that's offered becomes the best exactly when it has parked, and is its depot's first or is better by stars, then shunts, then distance. Counting those is only tested.
 - A drive is kept as a list of its steps. Driving those again, in the same depot, gives back every moment, the wheel, and whether you took over or used the spotter.
 - A save keeps each best run that it has read, or a better one. It writes nothing if the file was found unusable when the game opened.
-- Logging a park leaves the waiting drive alone. Logging a quit replaces it with your attempt, or clears it if the attempt has parked or is at 0.0 m. A new game's attempt is the waiting drive.
+- Logging a park leaves the waiting drive alone. If it's as your game found it, logging a quit replaces it with your attempt, or clears it if the attempt has parked or is at 0.0 m. Otherwise it's replaced exactly when your attempt has rolled in this game, is past 0.0 m and hasn't parked. Keeping track of whether it has rolled is only tested. A new game's attempt is the waiting drive.
 - Opening or closing a best run's replay doesn't change your attempt. Taking over from an earlier moment of one counts as a takeover, and as using the spotter exactly if that run did. The takeover itself changes no best run. But in the bay it parks you at once, and that park may be a new best.
 
 What the screen is told to draw. These proofs stop at the calls that paint a shape, a gauge or a mark. That the characters which come out are right, and reach the screen, is only tested.
@@ -76,4 +78,4 @@ What the screen is told to draw. These proofs stop at the calls that paint a sha
 - The hitches' labels agree with the gauges, and hide no mark, no name, none of the rig and no solid outline. Along each depot's way in, at 80 by 24, each is on the left and nearest to its own hitch. G changes nothing else on the screen, in a drive or in the logbook.
 - The replay's dots on open dirt are just where the tires rolled, unless a label covers them. There are none in a cell that has an edge in it, such as the bay's. The timeline, and finding where a jackknife began.
 - The keys, the speeds, the gauges and how many stars you win. Generated keys are played on the game and on a plain model, and the screen is compared with the model after each move.
-- The logbook, through the real keys and screen: what you're told, each way of quitting, and files that are damaged, missing or can't be written. On a simulated machine a game is killed, loses power and meets a failing disk as it saves, and three games save at once.
+- The logbook, through the real keys and screen: what you're told, each way of quitting, and files that are damaged, missing or can't be written. On a simulated machine a game is killed, loses power and meets a failing disk as it saves, and three games save at once. Two games take generated turns to drive and quit, and the waiting drive is compared with a plain model.

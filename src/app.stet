@@ -1,8 +1,8 @@
 // The state of the game, apart from the screen.
-import ./attempt { Attempt }
+import ./attempt { Attempt, Recording }
 import ./best_runs { BestRuns }
 import ./depots
-import ./logbook { Logbook }
+import ./logbook { Logbook, Quit }
 import ./replay { Origin, Replay }
 import ./spotter { Call, Spotter }
 
@@ -17,7 +17,9 @@ pub type App {
   pub readonly lacks_run: Bool = false,  // The player asked to watch that depot, which has no run.
   // The attempt is from the last game, and hasn't been resumed.
   pub readonly is_drive_waiting: Bool,
+  found: Recording?,  // the drive that was waiting when this game opened
   pub attempt: Attempt,
+  has_rolled: Bool = false,               // The attempt has rolled in this game.
   pub readonly watched: Attempt? = none,  // A best run that the replay shows, over the menu.
   pub replay: Replay? = none,             // This is none while the player is at the wheel.
   pub is_zoomed: Bool = false,
@@ -33,9 +35,10 @@ pub fn App.new(take book: Logbook, take logbook_problem: Text? = none) -> App {
   claim if book.waiting is some(drive) { identical(result.attempt, drive) }
 
   is_drive_waiting = book.waiting is not none
+  found = book.waiting?.recording()
   attempt = book.waiting else Attempt.new(depots.all[0])
   job = job_of(attempt)
-  App { job, menu: job, is_drive_waiting, attempt, best: book.best, logbook_problem }
+  App { job, menu: job, is_drive_waiting, found, attempt, best: book.best, logbook_problem }
 }
 
 fn job_of(attempt: Attempt) -> Job {
@@ -48,7 +51,7 @@ pub fn App.start(edit self, job: Job) { @adopt(Attempt.new(depots.all[job])) }
 fn App.adopt(edit self, take attempt: Attempt) {
   @job = job_of(attempt)
   (@attempt, @menu, @replay, @spotter, @verdict) = (attempt, none, none, none, none)
-  @is_drive_waiting = false
+  (@is_drive_waiting, @has_rolled) = (false, false)
 }
 
 // After the last job, this opens the list of depots.
@@ -66,6 +69,15 @@ pub fn App.close_menu(edit self) {
 }
 
 pub fn App.stop(edit self) { @attempt.shift(none) }
+
+pub fn App.roll(edit self) {
+  @attempt.roll()
+  @has_rolled = true
+}
+
+pub fn App.as_quit(self) -> Quit {
+  Quit { attempt: @attempt, has_rolled: @has_rolled, found: @found }
+}
 
 // If the attempt has just parked, this has `save_run` enter it among the best runs, and save them.
 pub fn App.log_run(edit self, save_run: fn(edit BestRuns, Attempt) -> Verdict) {
@@ -147,4 +159,17 @@ pub fn App.can_take_over(self) -> Bool {
 pub fn App.origin(self) -> Origin? {
   :crashed(:jackknife(trailer)) = @shown().status() else return none
   replay.origin(@shown().history, trailer)
+}
+
+// A game in which nothing is done leaves the waiting drive as it is, whatever the logbook holds by
+// then. A drive that's read from a file has always moved, and is still in gear.
+pub fn idle_quit_changes_nothing(opened: Logbook, take later: Logbook) -> ProofOnly<Bool> {
+  require if opened.waiting is some(drive) { drive.now() > 0 and drive.gear is not none }
+
+  claim result
+
+  (idle, before) = (App.new(opened), later.waiting?.recording())
+  var best = copy idle.best
+  later.add(edit best, :quit(idle.as_quit()))
+  proof_only(logbook.is_waiting(before, later))
 }

@@ -358,6 +358,22 @@ test "a game that only turned the wheel undoes no driving, and wins back no star
   })
 }
 
+test "a best run that I've taken over replaces another game's drive only once it has rolled"
+    with scenarios {
+  (steps, waiting) = each((0, "Two Up 1.0 m"), (5, "Roadhouse 2.5 m"))
+  on_machine(() => {
+    write_file(logbook_at_home, Logbook { best: best_of(parked(0)) }.encode())
+    game = OpenGame()
+    game_at_two_up().quit()
+    game.press("\r")
+    game.back(0, 10)
+    game.press("mbdd\r")
+    if steps > 0 { game.back(0, steps) }
+    game.quit()
+    expect waiting_in_next_game() == "{waiting} 0 shunts STOPPED"
+  })
+}
+
 test "a drive that another game has parked doesn't come back" with scenarios {
   on_machine(() => {
     leave_the_15_m_drive()

@@ -19,8 +19,20 @@ pub table Flaw | message: Str {
 
 pub fn Logbook.new() -> Logbook { Logbook { best: BestRuns.new() } }
 
-// What a save is for: a run that has just parked, or the attempt that the player has quit.
-pub type Entry = park(Attempt) | quit(Attempt)
+// How a game stands when the player quits.
+pub data Quit {
+  attempt: Attempt,
+  has_rolled: Bool,   // The attempt has rolled in this game.
+  found: Recording?,  // the drive that was waiting when this game opened
+}
+
+// What a save is for: a run that has just parked, or a quit.
+pub type Entry = park(Attempt) | quit(Quit)
+
+pub spec fn is_waiting(found: Recording?, book: Logbook) -> Bool {
+  drive = book.waiting else return found is none
+  found is some(recording) and attempt.is_recording_of(recording, drive)
+}
 
 // First the logbook and a game's `best` each take in the other's better runs, which also makes up
 // for any save that has failed.
@@ -32,10 +44,16 @@ pub fn Logbook.add(edit self, edit best: BestRuns, entry: Entry) {
       identical(@waiting, old @waiting)
         and if run.status() is :parked { best_runs.has_as_good(@best, run) }
     }
-    :quit(attempt) => if attempt.status() is :parked or attempt.history.size == 1 {
-      @waiting is none
+    :quit(quit) => if quit.attempt.status() is :parked or quit.attempt.history.size == 1 {
+      if is_waiting(quit.found, old self) {
+        @waiting is none
+      } else {
+        identical(@waiting, old @waiting)
+      }
+    } else if quit.has_rolled or is_waiting(quit.found, old self) {
+      @waiting is some(kept) and identical(kept, quit.attempt)
     } else {
-      @waiting is some(kept) and identical(kept, attempt)
+      identical(@waiting, old @waiting)
     }
   }
 
@@ -43,8 +61,12 @@ pub fn Logbook.add(edit self, edit best: BestRuns, entry: Entry) {
   best = copy @best
   match entry {
     :park(run) => _ = @best.enter(run)
-    :quit(attempt) => {
-      @waiting = if attempt.now() > 0 and attempt.status() is not :parked { attempt } else { none }
+    :quit(quit) => {
+      is_under_way = quit.attempt.now() > 0 and quit.attempt.status() is not :parked
+      is_as_found = @waiting?.recording() == quit.found
+      if is_as_found or (quit.has_rolled and is_under_way) {
+        @waiting = if is_under_way { quit.attempt } else { none }
+      }
     }
   }
 }

@@ -44,7 +44,7 @@ fn run_on_screen(edit app: App, file: LogbookFile) -> ui.Ending {
 // The message is shown once the terminal has been put back.
 fn save_on_quit(app: App, file: LogbookFile) {
   var best = copy app.best
-  file.save(edit best, :quit(app.attempt)) catch reason {
+  file.save(edit best, :quit(app.as_quit())) catch reason {
     Log.line("road-train: Not saved: {system.unquoted_line(reason.problem)}")
   }
 }

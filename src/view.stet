@@ -78,7 +78,7 @@ fn drive(edit app: App) {
   if is_pressed('c') { attempt.steer(-attempt.wheel) }
   if is_pressed('s', :down) { attempt.shift(:backward) }
   if is_pressed('w', :up) { attempt.shift(:forward) }
-  if attempt.gear is some(gear) and ui.every("roll", step_time(gear)) { attempt.roll() }
+  if attempt.gear is some(gear) and ui.every("roll", step_time(gear)) { app.roll() }
 }
 
 // Handles the keys of a replay, and returns the line that lists them.
