@@ -388,6 +388,54 @@ test "a drive that another game has parked doesn't come back" with scenarios {
   })
 }
 
+fn OpenGame.asks_about(self, depot: Str) -> Bool {
+  @screen().lines().any(line => line.contains("Enter again") and line.contains(depot))
+}
+
+test "Enter asks before it replaces a waiting drive" with scenarios {
+  on_machine(() => {
+    leave_the_15_m_drive()
+    first = OpenGame()
+    first.press("\r")
+    expect first.shows("> 1. Roadhouse") and first.asks_about("Roadhouse")
+    first.quit()
+
+    second = OpenGame()
+    second.press("\r\x1b")
+    expect second.shows(" 15.0 m ") and not second.shows("Enter again")
+    second.quit()
+
+    third = OpenGame()
+    third.press("\r{down}")
+    expect not third.shows("Enter again")
+    third.press("\r")
+    expect third.shows("> 2. Wool Shed") and third.asks_about("Roadhouse")
+    third.press("\r")
+    expect third.screen().starts_with(" Wool Shed") and third.shows(" 0.0 m ")
+    third.quit()
+  })
+}
+
+test "Enter in a best run asks too, but not once I've returned to the drive" with scenarios {
+  on_machine(() => {
+    write_file(logbook_at_home, Logbook { best: best_of(parked(0)) }.encode())
+    leave_the_15_m_drive()
+    first = OpenGame()
+    first.press("b\r")
+    expect first.shows("BEST RUN") and first.asks_about("Roadhouse")
+    first.press("\r")
+    expect first.shows(" 0.0 m   0 shunts     STOPPED")
+    first.kill()
+
+    second = OpenGame()
+    second.press("\x1b")
+    expect second.shows(" 15.0 m ")
+    second.press("m\r")
+    expect second.shows(" 0.0 m   0 shunts     STOPPED")
+    second.quit()
+  })
+}
+
 // Opens a game that Esc will park, some steps beyond the middle of a job's bay. The logbook has a
 // run of 31.0 m for Roadhouse, and one for The Bore.
 fn game_about_to_park(job: Size, beyond: Int) -> OpenGame {
