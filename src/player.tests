@@ -19,10 +19,16 @@ pub const down = "\x1b[B"
 
 pub data Game { app: App, session: ui.Session }
 
+// Leaves the game on its menu.
+pub fn Game.opened(take book: Logbook, columns: Int = 80, rows: Int = 24) -> Game {
+  var game = Game { app: App.new(book), session: ui.Session.new((columns, rows)) }
+  _ = game.frame()
+  game
+}
+
 // Starts the first job.
 pub fn Game.new(columns: Int = 80, rows: Int = 24) -> Game {
-  var game = Game { app: App.new(Logbook.new()), session: ui.Session.new((columns, rows)) }
-  _ = game.frame()
+  var game = Game.opened(Logbook.new(), columns, rows)
   game.press("\r")
   game
 }
