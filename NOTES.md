@@ -36,6 +36,7 @@
 - A quit goes by my own attempt, even while I'm watching a best run. Parking or being killed leaves the waiting drive as it was.
 - The waiting drive is as a game found it only if its depot, its steps, its wheel and its lost stars are all the same.
 - My attempt has rolled in this game once it has gone a step here, even if I then take over from before that. Starting again, or taking over a best run, makes a new attempt that hasn't rolled.
+- A best run that's playing pauses when Enter asks about the waiting drive, so a second Enter takes over at the moment of the first. A key that does nothing on that screen leaves the question up.
 - A rig that's still rolling in the bay when I quit hasn't parked. It waits, and parks when Esc returns to it.
 - A logbook that can't be read, isn't whole or holds a drive that the rules don't allow is never written to. A game that finds it so when it opens saves nothing, even if the file is then mended or removed. One that goes bad during a game is tried again at each save. With no HOME and no `--logbook`, the game plays as it does with such a logbook.
 - A game sees another game's runs when it starts, and each time that it saves. A save fails if another game keeps it waiting for 3 s.

@@ -38,7 +38,9 @@ Each depot keeps its best run, which is saved as you park. More stars is better,
 
 B in the menu opens the selected depot's best run in the replay. Enter there replaces your attempt with that run, up to the moment on the screen. That counts as a takeover, and as using the spotter if the run did.
 
-Quitting by Q, Ctrl-C or closing the terminal keeps a drive that has begun and hasn't parked. In the next game, Esc returns to it. Quitting at 0.0 m, or after parking, clears the waiting drive. Killing a game keeps nothing of an attempt that hasn't parked.
+Quitting by Q, Ctrl-C or closing the terminal keeps a drive that has begun and hasn't parked. In the next game, Esc returns to it. Until you have, an Enter that would replace it only asks, in the menu or in a best run. A second Enter goes ahead, and any other key that works there ends the question.
+
+Quitting at 0.0 m, or after parking, clears the waiting drive. Killing a game keeps nothing of an attempt that hasn't parked.
 
 If another game has changed the waiting drive since yours opened, your quit leaves that alone, unless you've rolled your present attempt in this game, and it's past 0.0 m and hasn't parked. Then yours replaces it, so the later of two such quits wins.
 
@@ -61,6 +63,7 @@ The logbook. These proofs stop short of the file. It's only tested that every pa
 - A drive is kept as a list of its steps. Driving those again, in the same depot, gives back every moment, the wheel, and whether you took over or used the spotter.
 - A save keeps each best run that it has read, or a better one. It writes nothing if the file was found unusable when the game opened.
 - Logging a park leaves the waiting drive alone. If it's as your game found it, logging a quit replaces it with your attempt, or clears it if the attempt has parked or is at 0.0 m. Otherwise it's replaced exactly when your attempt has rolled in this game, is past 0.0 m and hasn't parked. Keeping track of whether it has rolled is only tested. A new game's attempt is the waiting drive.
+- While a drive that you haven't returned to is waiting, starting a depot or taking over only raises the question, unless it's up already. Showing the question, and ending it, are only tested.
 - Opening or closing a best run's replay doesn't change your attempt. Taking over from an earlier moment of one counts as a takeover, and as using the spotter exactly if that run did. The takeover itself changes no best run. But in the bay it parks you at once, and that park may be a new best.
 
 What the screen is told to draw. These proofs stop at the calls that paint a shape, a gauge or a mark. That the characters which come out are right, and reach the screen, is only tested.

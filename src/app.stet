@@ -17,7 +17,8 @@ pub type App {
   pub readonly lacks_run: Bool = false,  // The player asked to watch that depot, which has no run.
   // The attempt is from the last game, and hasn't been resumed.
   pub readonly is_drive_waiting: Bool,
-  found: Recording?,  // the drive that was waiting when this game opened
+  pub readonly is_asking: Bool = false,  // The screen asks whether to replace that drive.
+  found: Recording?,                     // the drive that was waiting when this game opened
   pub attempt: Attempt,
   has_rolled: Bool = false,               // The attempt has rolled in this game.
   pub readonly watched: Attempt? = none,  // A best run that the replay shows, over the menu.
@@ -45,13 +46,35 @@ fn job_of(attempt: Attempt) -> Job {
   depots.find(attempt.depot.name) else panic("a drive is in one of the depots")
 }
 
-pub fn App.start(edit self, job: Job) { @adopt(Attempt.new(depots.all[job])) }
+pub fn App.start(edit self, job: Job) {
+  claim if old @is_drive_waiting and not old @is_asking {
+    @is_asking and identical(@attempt, old @attempt)
+  }
+
+  if @has_to_ask() { @ask() } else { @adopt(Attempt.new(depots.all[job])) }
+}
+
+// A drive that the player hasn't returned to is replaced only at the second time of asking.
+fn App.has_to_ask(self) -> Bool { @is_drive_waiting and not @is_asking }
+
+// A replay pauses, so that the answer is about the same moment as the question.
+fn App.ask(edit self) {
+  @is_asking = true
+  if edit @replay is some(playing) { playing.is_playing = false }
+}
+
+pub fn App.question(self) -> Text? {
+  if not @is_asking { return none }
+  "Press Enter again to replace the drive that's waiting at {@attempt.depot.name}."
+}
+
+pub fn App.drop_question(edit self) { @is_asking = false }
 
 // Makes this the player's attempt, in its own depot, with no spotter.
 fn App.adopt(edit self, take attempt: Attempt) {
   @job = job_of(attempt)
   (@attempt, @menu, @replay, @spotter, @verdict) = (attempt, none, none, none, none)
-  (@is_drive_waiting, @has_rolled) = (false, false)
+  (@is_drive_waiting, @is_asking, @has_rolled) = (false, false, false)
 }
 
 // After the last job, this opens the list of depots.
@@ -61,10 +84,10 @@ pub fn App.start_next(edit self) {
 
 pub fn App.open_menu(edit self) { @select(@job) }
 
-pub fn App.select(edit self, job: Job) { (@menu, @lacks_run) = (job, false) }
+pub fn App.select(edit self, job: Job) { (@menu, @lacks_run, @is_asking) = (job, false, false) }
 
 pub fn App.close_menu(edit self) {
-  (@menu, @is_drive_waiting) = (none, false)
+  (@menu, @is_drive_waiting, @is_asking) = (none, false, false)
   @stop()
 }
 
@@ -83,6 +106,10 @@ pub fn App.as_quit(self) -> Quit {
 pub fn App.log_run(edit self, save_run: fn(edit BestRuns, Attempt) -> Verdict) {
   if @verdict is none and @attempt.status() is :parked { @verdict = save_run(edit @best, @attempt) }
 }
+
+pub fn App.toggle_zoom(edit self) { (@is_zoomed, @is_asking) = (not @is_zoomed, false) }
+
+pub fn App.toggle_angles(edit self) { (@shows_angles, @is_asking) = (not @shows_angles, false) }
 
 pub fn App.toggle_spotter(edit self) {
   @attempt.use_spotter()
@@ -109,6 +136,7 @@ pub fn App.open_replay(edit self) { @replay = Replay { moment: @attempt.now() } 
 pub fn App.watch(edit self, job: Job) {
   claim identical(@attempt, old @attempt)
 
+  @is_asking = false
   if @best.by_depot.get(depots.all[job].name) is some(run) {
     (@watched, @replay) = (run, Replay { moment: 0 })
   } else {
@@ -121,15 +149,19 @@ pub fn App.close_replay(edit self) {
   claim if old @watched is not none { identical(@attempt, old @attempt) }
 
   if @watched is none { @stop() }
-  (@watched, @replay) = (none, none)
+  (@watched, @replay, @is_asking) = (none, none, false)
 }
 
 // Takes the wheel at the moment on the screen, unless the drive had ended by then. A best run
-// becomes the attempt.
+// becomes the attempt. If that would replace a waiting drive, it asks first.
 pub fn App.take_over(edit self) {
   spec before = old @watched else old @attempt
   spec chosen = old @replay?.moment else before.now()
-  claim if chosen < before.now() or before.status() is :driving {
+  claim if chosen >= before.now() and before.status() is not :driving {
+    identical(self, old self)
+  } else if old @is_drive_waiting and not old @is_asking {
+    @is_asking and identical(@attempt, old @attempt) and identical(@watched, old @watched)
+  } else {
     identical(@attempt.history[..], before.history[..chosen + 1])
       and identical(@attempt.depot, before.depot)
       and @attempt.wheel == before.history[chosen].wheel
@@ -137,13 +169,12 @@ pub fn App.take_over(edit self) {
       and @attempt.has_taken_over == (before.has_taken_over or chosen < before.now())
       and @attempt.has_used_spotter == before.has_used_spotter
       and @replay is none
-  } else {
-    identical(self, old self)
   }
 
   claim identical(@best, old @best)
 
   if not @can_take_over() { return }
+  if @has_to_ask() { return @ask() }
   moment = @moment()
   if @watched.take() is some(run) { @adopt(run) }
   @attempt.take_over(moment)

@@ -236,7 +236,7 @@ test "a waiting drive outlasts a park, a kill and a game that only watches" with
   on_machine(() => {
     game_at_two_up().quit()
     killed = OpenGame()
-    killed.press("www\r")
+    killed.press("www\r\r")
     killed.park_at_roadhouse(9)
     killed.kill()
 
@@ -253,7 +253,7 @@ test "each quit replaces the waiting drive, or clears it at 0.0 m" with scenario
   on_machine(() => {
     game_at_two_up().quit()
     second = OpenGame()
-    second.press("s\r")
+    second.press("s\r\r")
     second.back(0, steps)
     second.quit()
 

@@ -6,6 +6,7 @@ import ./depots
 import ./paint { unit_paint }
 import ./rig { TrailerCount }
 import ./score { star_row }
+import ./screen { tone_style }
 
 const width = 72
 
@@ -51,6 +52,8 @@ pub fn draw(app: App, selected: Size) {
     waiting = " A drive is waiting at {app.attempt.depot.name}. Press Esc to return to it."
     ui.label(waiting, style: Style { bold: true })
   }
+
+  if app.question() is some(question) { ui.label(" {question}", style: tone_style(:warning)) }
 
   if app.logbook_problem is some(problem) {
     ui.label(" The logbook can't be used, so nothing will be saved.", style: Style { bold: true })

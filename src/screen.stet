@@ -14,7 +14,7 @@ import ./rig { Notch, Rig, meters }
 import ./scene
 import ./score { star_row }
 
-table tone_style(tone: Tone) -> Style {
+pub table tone_style(tone: Tone) -> Style {
   :plain   => Style {}
   :warning => Style { color: :rgb(0, 0, 0), background: :rgb(255, 160, 0), bold: true }
   :bad     => Style { color: :rgb(255, 255, 255), background: :rgb(224, 0, 0), bold: true }
@@ -67,7 +67,12 @@ pub fn draw(app: App, keys: Str) {
     gauges.draw(edit frame, shown.rig, wheel, wanted)
   })
 
-  ui.label(" {remark.text}", style: tone_style(remark.tone))
+  if app.question() is some(question) {
+    ui.label(" {question}", style: tone_style(:warning))
+  } else {
+    ui.label(" {remark.text}", style: tone_style(remark.tone))
+  }
+
   ui.label(" {keys}", style: Style { dim: true })
 }
 

@@ -52,8 +52,8 @@ type Move = roll | steer | call_spotter | go_back | start_again | start_wool_she
 
 fn Seat.make(edit self, move: Move) {
   if move is :start_wool_shed {
-    @game.press(if @is_in_menu { "ws" } else { "mws" })
-    while @game.shows("Enter start") { @game.press("\r") }
+    @game.press(if @is_in_menu { "ws\r" } else { "mws\r" })
+    if @is_in_menu and @found is not none { @game.press("\r") }
     (@mine, @has_rolled, @is_in_menu) = (Drive { depot: "Wool Shed" }, false, false)
     return
   }

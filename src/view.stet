@@ -6,6 +6,7 @@ import ./app { App, Job, Verdict }
 import ./attempt { Attempt }
 import ./best_runs { BestRuns }
 import ./menu
+import ./replay { Replay }
 import ./rig { Gear, steps_per_meter }
 import ./screen
 
@@ -27,8 +28,8 @@ pub fn show(edit app: App, save_run: fn(edit BestRuns, Attempt) -> Verdict) {
     return app.log_run(save_run)  // Leaving the menu stops the rig, which may park it.
   }
 
-  if is_pressed('z') { app.is_zoomed = not app.is_zoomed }
-  if is_pressed('g') { app.shows_angles = not app.shows_angles }
+  if is_pressed('z') { app.toggle_zoom() }
+  if is_pressed('g') { app.toggle_angles() }
   keys = if app.replay is none { play(edit app) } else { review(edit app) }
   app.log_run(save_run)
   screen.draw(app, keys)
@@ -89,17 +90,11 @@ fn review(edit app: App) -> Text {
   began = app.origin()?.moment
   if app.replay is some(before) {
     var replay = before
-    history = app.shown().history
-    if is_pressed('a', :left) { replay.wind(-steps_per_meter, history) }
-    if is_pressed('d', :right) { replay.wind(steps_per_meter, history) }
-    if is_pressed('s', :down) { replay.wind(-1, history) }
-    if is_pressed('w', :up) { replay.wind(1, history) }
-    if ui.is_pressed(:home) { replay.wind(-history.size, history) }
-    if ui.is_pressed(:end) { replay.wind(history.size, history) }
-    if began is some(moment) and is_pressed('j') { replay.wind(moment - replay.moment, history) }
-    if is_pressed('t') { replay.next_tracks(app.shown().depot.trailers) }
-    if ui.is_pressed(:char(' ')) { replay.toggle(history) }
-    if replay.is_playing and ui.every("play", replay_step_time) { replay.advance(history) }
+    if control(edit replay, app.shown(), began) { app.drop_question() }
+    if replay.is_playing and ui.every("play", replay_step_time) {
+      replay.advance(app.shown().history)
+    }
+
     app.replay = replay
   }
 
@@ -109,4 +104,32 @@ fn review(edit app: App) -> Text {
   jump = if began is none { "" } else { "J cause  " }
   enter = if app.can_take_over() { "Enter take over  " } else { "" }
   "←→ wind  ↓↑ inch  Space play  T tracks  {jump}{enter}Esc back"
+}
+
+// Handles the keys that work the replay itself, and returns whether one was pressed.
+fn control(edit replay: Replay, shown: Attempt, began: Size?) -> Bool {
+  history = shown.history
+  if winding(history.size) is some(steps) {
+    replay.wind(steps, history)
+  } else if began is some(moment) and is_pressed('j') {
+    replay.wind(moment - replay.moment, history)
+  } else if is_pressed('t') {
+    replay.next_tracks(shown.depot.trailers)
+  } else if ui.is_pressed(:char(' ')) {
+    replay.toggle(history)
+  } else {
+    return false
+  }
+
+  true
+}
+
+// Returns how many steps a key winds the replay by, if one was pressed.
+fn winding(all_the_way: Size) -> Int? {
+  if is_pressed('a', :left) { return -steps_per_meter }
+  if is_pressed('d', :right) { return steps_per_meter }
+  if is_pressed('s', :down) { return -1 }
+  if is_pressed('w', :up) { return 1 }
+  if ui.is_pressed(:home) { return -all_the_way }
+  if ui.is_pressed(:end) { all_the_way } else { none }
 }
