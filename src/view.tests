@@ -126,6 +126,60 @@ fn Game.obey_spotter(edit self) {
   }
 }
 
+// Returns the keys that the spotter's words on the screen call for.
+fn Game.called_keys(edit self) -> Text? {
+  said = @line_with("Spotter:")
+  if said.contains("I can't get you in") { return none }
+  if said.contains("Press Space") { return " " }
+  gear = if said.contains("↑") { up } else { down }
+  left.repeat(said.count("←")) + right.repeat(said.count("→")) + gear
+}
+
+// Lets some time go by, with each of the timer's beats in it.
+fn Game.spend(edit self, time: Duration) {
+  var remaining = time
+  while remaining > 0ms {
+    beat = min(@session.next_timeout() else remaining, remaining)
+    @session.advance(beat)
+    _ = @frame()
+    remaining -= beat
+  }
+}
+
+// Reads the spotter's call once in each period, and acts on it after a delay, until the rig has
+// parked or crashed, or the spotter has given up.
+fn Game.obey_in_time(edit self, period: Duration, delay: Duration) {
+  for _ in 0..1000 {
+    if @app.attempt.status() is not :driving { return }
+    keys = @called_keys()
+    @spend(delay)
+    @press(keys else " ")
+    if keys is none { return }
+    @spend(period - delay)
+  }
+}
+
+test "obeying once a second parks a rig that has room to straighten" {
+  var game = Game.new(80, 8)
+  for (wheel, steps) in [(0, 10), (-8, 40), (6, 100)] { game.back(wheel, steps) }
+  game.press(" h")
+  expect game.shows("Hitch 1 51°L")
+  game.obey_in_time(1s, each(0ms, 400ms))
+  expect game.shows("PARKED! ★★☆")
+}
+
+test "the spotter doesn't hold a long turn until it jackknifes" {
+  var game = Game.at_job(4, 80, 8)
+  for (wheel, steps) in [(4, 50), (5, 90)] {
+    fixtures.drive(edit game.app.attempt, :forward, wheel, steps)
+  }
+
+  game.press(" h")
+  (period, delay) = each((1s, 0ms), (1s, 400ms), (400ms, 400ms))
+  game.obey_in_time(period, delay)
+  expect game.shows("PARKED!") or game.shows("I can't get you in")
+}
+
 test "the whole day can be played with the keys" {
   set_time_limit(120s)
   var game = Game.new(80, 8)
