@@ -21,6 +21,12 @@ pub table Gear | sign: F64 {
   backward     | -1.0
 }
 
+// The rig creeps backward at 1 m/s, and pulls forward at 2.5 m/s.
+pub table steps_per_second(gear: Gear) -> Size {
+  :backward => 10
+  :forward  => 25
+}
+
 pub const width = 2.5
 const track = 2.0
 const wheelbase = 3.8

@@ -1,7 +1,7 @@
 // An old hand who knows each depot's way in, and calls out how to steer from wherever the rig is.
 import ./depot { Depot, Waypoint }
 import ./judge
-import ./rig { Gear, Notch, Rig, TrailerCount, full_lock, steps_per_meter }
+import ./rig { Gear, Notch, Rig, TrailerCount, full_lock, steps_per_meter, steps_per_second }
 
 pub type Call = roll(Gear, Notch) | stop | give_up
 
@@ -16,10 +16,18 @@ const slowest_pace = steps_per_meter
 // A shorter pull forward may only undo the last steps back, and then be undone in its turn.
 const shortest_pull = 4 * steps_per_meter
 
+spec fn held(start: Rig, gear: Gear, wheel: Notch, steps: Int) -> Rig {
+  if steps <= 0 { start } else { held(start, gear, wheel, steps - 1).rolled(gear, wheel) }
+}
+
 // `pulled` is how many steps the rig has gone forward since it last backed.
 pub fn Spotter.call(self, current: Rig, place: Depot, pulled: Size) -> Call {
-  // Whatever is called, a driver who goes on doing it for a meter comes to no harm.
-  claim if result is :roll(gear, wheel) { can_hold(current, place, gear, wheel) }
+  // Whatever is called, a driver who goes on doing it for a second comes to no harm.
+  claim if result is :roll(gear, wheel) {
+    every steps in 1..=steps_per_second(gear) {
+      judge.is_unharmed(held(current, gear, wheel, steps), place)
+    }
+  }
 
   if judge.miss(current, place.bay) is none { return :stop }
 

@@ -45,8 +45,9 @@ test "the spotter gives up on a rig that has no way in and no room" {
   expect Spotter.new(place).call(Rig.straight(3, pose(3.0, 19.0, 90.0)), place, 0) is :give_up
 }
 
-// Does just what's called, listening again after each `pace` steps. Returns the calls.
-fn obey(edit attempt: Attempt, pace: Int) -> List<Call> {
+// Does just what's called, listening again after each `pace` steps, or `forward_pace` going
+// forward. Returns the calls.
+fn obey(edit attempt: Attempt, pace: Int, forward_pace: Int? = none) -> List<Call> {
   spotter = Spotter.new(attempt.depot)
   var calls = List<Call>()
   while attempt.status() is :driving and attempt.now() < 3000 {
@@ -55,7 +56,14 @@ fn obey(edit attempt: Attempt, pace: Int) -> List<Call> {
     match call {
       :stop => attempt.shift(none)
       :give_up => break
-      :roll(gear, wheel) => drive(edit attempt, gear, wheel, pace)
+      :roll(gear, wheel) => {
+        drive(
+          edit attempt,
+          gear,
+          wheel,
+          if gear is :forward { forward_pace else pace } else { pace },
+        )
+      }
     }
   }
 
@@ -141,4 +149,44 @@ test "a rig that's pulled forward to the fence and can't get in isn't sent back 
   drive(edit attempt, :forward, -4, 60)
   calls = obey(edit attempt, 10)
   expect attempt.status() is :parked or calls.last() == :give_up
+}
+
+type Meters = Int where 1 <= it <= 12
+type HeadStart = Int where 0 <= it <= 500
+type Mistake = (Gear, Notch, Meters)
+
+// Makes the mistakes, and stops short of any crash.
+fn gone_wrong(job: Job, head_start: HeadStart, mistakes: [Mistake]) -> Attempt {
+  var attempt = Attempt.new(depots.all[job])
+  back_in(edit attempt, head_start)
+  for (gear, wheel, meters) in mistakes { drive(edit attempt, gear, wheel, meters * 10) }
+  if attempt.status() is :crashed(_) { attempt.take_over(attempt.now() - 1) }
+  attempt
+}
+
+// Obeys once a second, and returns whether that parked. If not, the spotter has to have given up.
+fn is_rescued(take attempt: Attempt) -> Bool {
+  calls = obey(edit attempt, 10, forward_pace: 25)
+  expect attempt.status() is :parked or (attempt.status() is :driving and calls.last() == :give_up)
+  attempt.status() is :parked
+}
+
+test "after any mistakes, a driver who obeys once a second parks or is told to give up" (
+  job: Job,
+  head_start: HeadStart,
+  mistakes: [Mistake; 3],
+) {
+  set_time_limit(120s)
+  _ = is_rescued(gone_wrong(job, head_start, mistakes))
+}
+
+test "the spotter doesn't give up on a tight turn that has room to recover" {
+  (job, head_start, mistakes): (Job, HeadStart, List<Mistake>) = each(
+    (0, 0, [(:backward, 0, 6), (:backward, 4, 4), (:backward, -4, 11)]),
+    (4, 39, [(:forward, 3, 5), (:forward, 4, 12)]),
+    (5, 208, [(:forward, -8, 9)]),
+    (6, 409, [(:forward, -5, 9)]),
+  )
+
+  expect is_rescued(gone_wrong(job, head_start, mistakes))
 }

@@ -7,14 +7,8 @@ import ./attempt { Attempt }
 import ./best_runs { BestRuns }
 import ./menu
 import ./replay { Replay }
-import ./rig { Gear, steps_per_meter }
+import ./rig { steps_per_meter, steps_per_second }
 import ./screen
-
-// The rig creeps backward at 1 m/s, and pulls forward at 2.5 m/s.
-table step_time(gear: Gear) -> Duration {
-  :backward => 100ms
-  :forward  => 40ms
-}
 
 const replay_step_time = 25ms
 
@@ -79,7 +73,7 @@ fn drive(edit app: App) {
   if is_pressed('c') { attempt.steer(-attempt.wheel) }
   if is_pressed('s', :down) { attempt.shift(:backward) }
   if is_pressed('w', :up) { attempt.shift(:forward) }
-  if attempt.gear is some(gear) and ui.every("roll", step_time(gear)) { app.roll() }
+  if attempt.gear is some(gear) and ui.every("roll", 1s / steps_per_second(gear)) { app.roll() }
 }
 
 // Handles the keys of a replay, and returns the line that lists them.
