@@ -14,6 +14,7 @@
 8. A saved best run is lost only to a better one, even if the game is killed while saving, or two games share the logbook.
 9. Quitting and coming back never changes what happened, and never wins back a star.
 10. Quitting a game in which I did nothing never changes the waiting drive.
+11. A second of doing what the spotter calls never crashes me, at that gear's real speed.
 
 ## Other rules
 - The rig backs at 1 m/s and pulls forward at 2.5 m/s, in steps of 10 cm. It starts and stops at once, and the wheel turns in notches of 5°, up to 40°.
@@ -24,7 +25,8 @@
 - The replay can be opened at any time. Coming back from it, or from the menu, leaves the rig stopped, which parks it if it's in the bay.
 - The narrowest gap under 1 m gets a warning, unless the line is taken by the spotter, the score or the start of a jackknife. If the rig has stopped with a corner outside the bay, and the gap is at a place on the gray, the corner is named instead.
 - The close-up follows the last hitch. It centers on a crash, and pans as far as it must to show a `!`, or the `◆` at its moment.
-- The spotter knows one way into each depot, and gives up on a rig that can neither safely back in by it nor pull forward. Once a rig is going forward, it's kept going for at least 4 m if there's room. The spotter's route is dotted on the map, except in the replay, where it would cover the tracks.
+- The spotter knows one way into each depot, and gives up on a rig that can neither safely back in by it nor pull forward, which may be after a long pull. Once a rig is going forward, it's kept going for at least 4 m if there's room. The spotter's route is dotted on the map, except in the replay, where it would cover the tracks.
+- The spotter calls a pull forward only if the wheel can be held for 3 m, and eases a turn that would fold hitch 1 beyond 60°. If the way is blocked, he calls another wheel only if a second of it leaves the rig fit to back in.
 - G turns the angles on or off wherever the map is shown, and changes nothing else. They're off when the game opens, then stay as I set them, and aren't saved.
 - With the angles on, each hitch has a label that says what its gauge says, in its trailer's color. It's 5 m out from the hitch, on the left of the unit that pulls it.
 - By rules 2 and 4, a label never covers the rig, the outline of anything solid, a mark, a name or another label. It moves to the nearest place that has room. It goes up to 2 m further for open ground, and up to 5 m further to stay on the left and nearest to its own hitch. On scenery it's a dark blue sign, which still shows as solid. It may cover tracks, the spotter's route and a sliver of the bay's edge.

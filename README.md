@@ -27,7 +27,7 @@ Get the whole rig into the gray bay, facing out, and stop. You crash if any part
 | G | Show or hide each hitch's angle on the map | The same |
 | Z, Q | Zoom, quit | The same |
 
-Left and right are the driver's. Each hitch's gauge leans the way its trailer has swung, and a hollow needle shows where it will be after you back 2 m more. Steer toward the first needle to straighten the first trailer. Each trailer steers the next in the same way, so with three you have to act early. Pulling forward straightens them all.
+Left and right are the driver's. Each hitch's gauge leans the way its trailer has swung, and a hollow needle shows where it will be after you back 2 m more. Steer toward the first needle to straighten the first trailer. Each trailer steers the next in the same way, so with three you have to act early. Pulling forward with the wheel near the center straightens them all. But near full lock it folds the first hitch, and can jackknife it.
 
 G puts each gauge's reading on the map, such as `24°L`, in its trailer's color. The label is about 5 m out from the hitch, on the left of the truck or trailer that pulls it. It steps aside for the rig, a mark or the outline of anything solid, so hard against the fence it may have to go on the right. The angles are off when the game opens, and cost no star.
 
@@ -56,7 +56,7 @@ The rules of the game:
 - Your attempt's history is one unbroken drive from the depot's start, however often you take over. Each step adds one moment, with the wheel and the gear that you used, and changes no earlier one.
 - Nothing in the replay changes that history, except taking over. No key winds a replay past its end.
 - Taking over keeps the history up to the chosen moment, and leaves the rig stopped there with the wheel as it was. It's refused only at the moment of a crash or a park.
-- Before the spotter calls a move, it's checked that a meter of it causes no crash. The check itself, and that the calls get you in, are only tested.
+- You can keep to any move that the spotter calls for a full second, which is 1 m in reverse or 2.5 m going forward, without a crash. The spotter checks that before each call. It's only tested that the calls get you in, and that he doesn't give up too soon.
 
 The logbook. These proofs stop short of the file. It's only tested that every park and quit is saved, that the file is read and written correctly, that an unusable one is noticed, that a save is all or nothing, and that games take turns.
 - Every best run has parked, in the depot that it's kept for. A run that's offered becomes the best exactly when it has parked, and is its depot's first or is better by stars, then shunts, then distance. Counting those is only tested.
@@ -74,7 +74,7 @@ What the screen is told to draw. These proofs stop at the calls that paint a sha
 
 ## What's only tested
 - The trailers swing as the textbook equations say, stay coupled and never slide sideways. A rig can't run into itself before a hitch jackknifes, so the judge doesn't look for that.
-- Every depot is fenced and can be parked: by a fixed list of moves, by a driver who listens to the spotter only once a second, and through the real keys and screen. After a generated mistake, a driver who obeys at a steady pace parks within two pulls forward, or is told to give up.
+- Every depot is fenced and can be parked: by a fixed list of moves, by a driver who listens to the spotter only once a second, and through the real keys and screen. After a generated mistake, a driver who obeys at a steady pace parks within two pulls forward, or is told to give up. After three generated mistakes in either gear, so does a driver who obeys once a second at the real speeds, though the pulls aren't counted.
 - The map agrees with the judge. Each character of the real screen is read back, while driving, in the close-up and in the replay. The outline of the rig, the scenery or the bay is right to within a third of the cell, and each trailer has its own color. Where the rig and scenery share a cell, the rig is drawn and the scenery only tints the rest. A mark covers its cell. The overview has the whole yard in it. The close-up may cut off either end of the rig, but shows the mark that the words are about.
 - The rig, the scenery, the bay and the tracks stand out from the ground with 256 colors or 16. With none, the bay is dotted, and scenery can't be seen in a cell that it shares with the rig.
 - The `X` and its words, for each hitch, corner and drawbar, and the `!` for a close call or a corner outside the bay.

@@ -11,10 +11,19 @@ pub fn Spotter.new(place: Depot) -> Spotter { Spotter { route: place.route() } }
 
 // How many steps a driver is taken to roll between two calls. The slowest is a second in reverse.
 const usual_pace = steps_per_meter / 2
-const slowest_pace = steps_per_meter
+const slowest_pace = steps_per_second(:backward)
 
 // A shorter pull forward may only undo the last steps back, and then be undone in its turn.
 const shortest_pull = 4 * steps_per_meter
+
+// A pull forward needs this much room with the wheel held still, which is a second and a bit more.
+const room_ahead = 3 * steps_per_meter
+
+// The spotter doesn't ask for a turn that folds the first hitch beyond this many degrees.
+const tightest_turn = 60.0
+
+// From beyond this many degrees, a second in reverse may jackknife the first hitch.
+const may_fold = 50.0
 
 spec fn held(start: Rig, gear: Gear, wheel: Notch, steps: Int) -> Rig {
   if steps <= 0 { start } else { held(start, gear, wheel, steps - 1).rolled(gear, wheel) }
@@ -31,31 +40,46 @@ pub fn Spotter.call(self, current: Rig, place: Depot, pulled: Size) -> Call {
 
   if judge.miss(current, place.bay) is none { return :stop }
 
-  (forward, backward) = (@wheel_forward(current), @wheel_backward(current))
-  has_room = can_hold(current, place, :forward, forward) and @has_room_ahead(current, place)
+  (forward, backward) = (eased(current, @wheel_forward(current)), @wheel_backward(current))
+  has_room = can_hold(current, place, :forward, forward, room_ahead)
 
   // It's harder to start backing than to keep on, or the calls would dither. A pull forward goes on
-  // until the rig is well lined up. If the room runs out, backing has to work at any pace.
+  // until the rig is well lined up. If the room runs out, backing has to work at any pace. So once
+  // the slowest driver has been called back from a pull, they're called all the way in.
+  paces = [usual_pace, slowest_pace]
   may_back = if pulled == 0 {
-    true
+    paces.any(pace => @can_back_in(copy current, place, pace))
   } else if has_room {
-    pulled >= shortest_pull and @is_lined_up(current)
+    pulled >= shortest_pull
+      and @is_lined_up(current)
+      and paces.all(pace => @can_back_in(copy current, place, pace))
   } else {
-    every pace in 1..=slowest_pace { @can_back_in(copy current, place, pace) }
+    @can_back_in_at_any_pace(current, place)
   }
 
-  if may_back
-      and can_hold(current, place, :backward, backward)
-      and @can_back_in(current, place, usual_pace) {
+  if may_back and can_hold(current, place, :backward, backward, slowest_pace) {
     return :roll(:backward, backward)
   }
 
-  if has_room { :roll(:forward, forward) } else { :give_up }
+  if has_room { return :roll(:forward, forward) }
+  if @last_resort(current, place, forward) is some(wheel) {
+    :roll(:forward, wheel)
+  } else {
+    :give_up
+  }
 }
 
-// Whether the slowest driver can keep to this gear and wheel until the next call, with no crash.
-fn can_hold(take current: Rig, place: Depot, gear: Gear, wheel: Notch) -> Bool {
-  for _ in 0..slowest_pace {
+// Whether a driver can keep to this gear and wheel for some steps, with no crash.
+fn can_hold(take current: Rig, place: Depot, gear: Gear, wheel: Notch, steps: Size) -> Bool {
+  claim if result {
+    every step in 1..=steps {
+      judge.is_unharmed(held(old current, gear, wheel, step), place)
+    }
+  }
+
+  for done in 0..steps {
+    invariant identical(current, held(old current, gear, wheel, done))
+
     current = current.rolled(gear, wheel)
     if judge.crash(current, place) is not none { return false }
   }
@@ -63,23 +87,60 @@ fn can_hold(take current: Rig, place: Depot, gear: Gear, wheel: Notch) -> Bool {
   true
 }
 
-// Tries the rest of the job, as a driver who corrects the wheel after each `pace` steps.
+fn after_a_second_forward(take current: Rig, wheel: Notch) -> Rig {
+  for _ in 0..steps_per_second(:forward) { current = current.rolled(:forward, wheel) }
+  current
+}
+
+// Near full lock the truck turns too tightly for its trailer to follow, so this unwinds the wheel.
+fn eased(current: Rig, take wheel: Notch) -> Notch {
+  limit = max(tightest_turn, current.hitch_degrees(1).abs())
+  while wheel != 0 and after_a_second_forward(copy current, wheel).hitch_degrees(1).abs() > limit {
+    wheel -= wheel.sign()
+  }
+
+  wheel
+}
+
+// Returns the wheel nearest to `blocked` that has room, and leaves the rig fit to back in.
+fn Spotter.last_resort(self, current: Rig, place: Depot, blocked: Notch) -> Notch? {
+  wheels: List<Notch> = List.filled_by(2 * full_lock + 1, index => index - full_lock)
+  for wheel in wheels.sorted_by(each => (each - blocked).abs()) {
+    if can_hold(copy current, place, :forward, wheel, room_ahead)
+        and @can_back_in_at_any_pace(after_a_second_forward(copy current, wheel), place) {
+      return wheel
+    }
+  }
+
+  none
+}
+
+// Tries the rest of the job, as a driver who listens after each `pace` steps.
 fn Spotter.can_back_in(self, take current: Rig, place: Depot, pace: Int) -> Bool {
   var wheel: Notch = 0
   for step in 0..2 * @route.size {
-    if step % pace == 0 { wheel = @wheel_backward(current) }
+    if step % pace == 0 {
+      if judge.miss(current, place.bay) is none { return true }
+      wheel = @wheel_backward(current)
+
+      // A quick driver could steer out of a fold with a wheel that the spotter may not call.
+      is_bent = current.hitch_degrees(1).abs() > may_fold
+      if is_bent and not can_hold(copy current, place, :backward, wheel, slowest_pace) {
+        return false
+      }
+    }
+
     current = current.rolled(:backward, wheel)
     if judge.crash(current, place) is not none { return false }
-    if judge.miss(current, place.bay) is none { return true }
   }
 
   false
 }
 
-fn Spotter.has_room_ahead(self, take current: Rig, place: Depot) -> Bool {
-  for _ in 0..3 * steps_per_meter {
-    current = current.rolled(:forward, @wheel_forward(current))
-    if judge.crash(current, place) is not none { return false }
+// The slowest pace is the likeliest to fail, and the quickest to try.
+fn Spotter.can_back_in_at_any_pace(self, current: Rig, place: Depot) -> Bool {
+  for pace in reverse 1..=slowest_pace {
+    if not @can_back_in(copy current, place, pace) { return false }
   }
 
   true

@@ -81,8 +81,8 @@ test "the spotter doesn't call a bent rig back into a jackknife" {
 
 test "a move can be held just if a meter of it does no harm" {
   (tail, is_safe) = each((0.95, false), (1.05, true))
-  expect can_hold(Rig.straight(3, pose(tail, 25.0)), yard(3), :backward, 0) == is_safe
-  expect can_hold(Rig.straight(3, pose(tail, 25.0)), yard(3), :forward, 0)
+  expect can_hold(Rig.straight(3, pose(tail, 25.0)), yard(3), :backward, 0, 10) == is_safe
+  expect can_hold(Rig.straight(3, pose(tail, 25.0)), yard(3), :forward, 0, 10)
 }
 
 test "the spotter doesn't send a rig back and forth over the same ground forever" {
@@ -189,4 +189,39 @@ test "the spotter doesn't give up on a tight turn that has room to recover" {
   )
 
   expect is_rescued(gone_wrong(job, head_start, mistakes))
+}
+
+test "the spotter steers off his route to miss an obstacle, if the rig can then back in" {
+  (job, head_start, mistakes): (Job, HeadStart, List<Mistake>) = each(
+    (1, 303, [(:forward, 7, 10)]),
+    (5, 110, [(:forward, 7, 3), (:forward, 8, 5)]),
+    (6, 233, [(:forward, 7, 10)]),
+  )
+
+  expect is_rescued(gone_wrong(job, head_start, mistakes))
+}
+
+test "a quick driver isn't called back into a fold that only a forbidden wheel gets out of" {
+  var attempt = gone_wrong(4, 0, [(:forward, -3, 1), (:backward, 0, 2), (:forward, 7, 12)])
+  _ = obey(edit attempt, 3, forward_pace: 7)
+  expect attempt.status() is :parked
+}
+
+test "a driver who watches all the time, and acts 0.4 s late, comes through a long turn" {
+  var attempt = gone_wrong(4, 0, [(:forward, 4, 5), (:forward, 5, 9)]), unheeded = Deque<Call>()
+  spotter = Spotter.new(attempt.depot)
+  while attempt.status() is :driving and attempt.now() < 3000 {
+    unheeded.push_back(spotter.call(attempt.rig(), attempt.depot, attempt.pulled()))
+    while unheeded.size > 1 + steps_per_second(attempt.gear else :forward) * 4 / 10 {
+      _ = unheeded.pop_front()
+    }
+
+    match unheeded[0] {
+      :stop => attempt.shift(none)
+      :give_up => break
+      :roll(gear, wheel) => drive(edit attempt, gear, wheel, 1)
+    }
+  }
+
+  expect attempt.status() is :parked or (attempt.status() is :driving and unheeded[0] is :give_up)
 }
