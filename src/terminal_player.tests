@@ -13,11 +13,13 @@ pub fn OpenGame.new(arguments: Str = "") -> OpenGame {
   game
 }
 
-pub fn OpenGame.screen(self) -> Text {
+pub fn OpenGame.frame(self) -> tui.Frame {
   var pane = tui.Pane.new(80, 24, 0)
   _ = pane.push(@process.terminal_output().bytes)
-  pane.frame(0).text()
+  pane.frame(0)
 }
+
+pub fn OpenGame.screen(self) -> Text { @frame().text() }
 
 pub fn OpenGame.shows(self, text: Str) -> Bool { @screen().contains(text) }
 
