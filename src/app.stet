@@ -25,6 +25,7 @@ pub type App {
   pub replay: Replay? = none,             // This is none while the player is at the wheel.
   pub is_zoomed: Bool = false,
   pub shows_angles: Bool = false,
+  pub has_colors: Bool = true,  // The terminal can show them.
   pub readonly spotter: Spotter? = none,
   pub readonly best: BestRuns,
   pub readonly verdict: Verdict? = none,  // This is none until the attempt has parked.

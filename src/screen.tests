@@ -435,3 +435,43 @@ test "a warning of a close call stays when you stop for it, halfway into the bay
     game.expect_mark('!', game.app.attempt.rig().body(2).corner(:rear_right))
   }
 }
+
+// Expects the map to be true without colors, in the overview and the close-up, and in the replay
+// with its tracks and the angles.
+fn Game.expect_dotted_bay(edit self) {
+  @app.has_colors = false
+  (place, current) = (copy @app.attempt.depot, copy @app.attempt.rig())
+  for keys in ["", "z", "rg", "z"] {
+    @press(keys)
+    screen = @frame()
+    camera = if @app.is_zoomed {
+      remark = current_remark(@app)
+      camera_for(@app, Frame.new((screen.columns, screen.rows - 5)), remark)
+    } else {
+      @overview(place)
+    }
+
+    expect sight.misdrawn_without_colors(@map(), camera, current, place) == []
+  }
+}
+
+type AnyColumns = Int where 20 <= it <= 160
+type AnyRows = Int where 8 <= it <= 50
+
+test "with no colors the bay is dotted and only what's solid has blocks, at any size" (
+  job: app.Job,
+  size: (AnyColumns, AnyRows),
+  short_of_bay: HeadStart,
+) {
+  set_time_limit(120s)
+  var game = Game.at_job(job, size.0, size.1)
+  fixtures.back_in(edit game.app.attempt, depots.all[job].route().size - 1 - short_of_bay)
+  game.expect_dotted_bay()
+}
+
+test "with no colors every bay is dotted at 80 by 24, whether it's empty or the rig is in it" {
+  job = each(0..depots.all.size)
+  var game = Game.at_job(job)
+  if each(false, true) { game.app.attempt = fixtures.parked(job) }
+  game.expect_dotted_bay()
+}

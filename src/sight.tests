@@ -172,6 +172,44 @@ pub fn misdrawn(
   current: Rig,
   place: Depot,
 ) -> List<(Size, Size)> {
+  cells_that_fail(map, camera, current, place, (cell, samples) => cell.is_true_to(samples))
+}
+
+// With no colors, only what's solid has blocks or is inverted, and the bay is never blank.
+fn Cell.is_true_without_colors(self, samples: [Sample]) -> Bool {
+  if samples.any(sample => layer(sample.thing) is not :ground) {
+    has_bay = samples.any(sample => sample.thing is :bay)
+    if @char == ' ' and not @style.reverse { return not has_bay }
+    return samples.count(sample => layer(sample.thing) is not :ground) < tolerance or @char != '.'
+  }
+
+  if @style.reverse or @char is '─'..='▟' { return false }
+  gray = samples.count(sample => sample.thing is :bay)
+  if gray == 0 { return @char != '.' }
+  if gray == samples.size or @char is 'A'..='Z' | '0'..='9' | '°' { return @char != ' ' }
+
+  // An edge is no denser than the rest, and its dot is on the bay or close to it.
+  if @char == '.' { return 2 * gray >= samples.size }
+  @dots().size == 1 and samples.any(sample => sample.is_inked and sample.thing is :bay)
+}
+
+// The same, for a map that's drawn for a terminal with no colors.
+pub fn misdrawn_without_colors(
+  map: [List<Cell>],
+  camera: Camera,
+  current: Rig,
+  place: Depot,
+) -> List<(Size, Size)> {
+  cells_that_fail(map, camera, current, place, (cell, samples) => cell.is_true_without_colors(samples))
+}
+
+fn cells_that_fail(
+  map: [List<Cell>],
+  camera: Camera,
+  current: Rig,
+  place: Depot,
+  passes: fn(Cell, [Sample]) -> Bool,
+) -> List<(Size, Size)> {
   require map.size == camera.rows, map.all(row => row.size == camera.columns)
 
   everything = things(current, place)
@@ -191,7 +229,7 @@ pub fn misdrawn(
         }
       })
 
-      if not cell.is_true_to(samples) { wrong.push((column, row)) }
+      if not passes(cell, samples) { wrong.push((column, row)) }
     }
   }
 
