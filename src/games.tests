@@ -216,7 +216,7 @@ test "with no colors a bay is dotted to its edges, and its mouth is open" with s
     game.press("{down.repeat(6)}\r")
     expect game.patch(14, 13, 9, 3) == [".........", "...BAY...", "........."]
     game.press("m{up.repeat(5)}\r")
-    expect game.patch(21, 8, 6, 3) == ["      ", "......", "......"]
+    expect game.patch(21, 8, 6, 3) == ["      ", ".....⠄", "......"]
     expect game.map().contains(".BAY.")
     game.quit()
   })

@@ -12,6 +12,8 @@ pub type Mask = u32
 // An inverted glyph is inked wherever its character isn't.
 pub data Glyph { char: Char, is_inverted: Bool }
 
+pub const blank = Glyph { char: ' ', is_inverted: false }
+
 const blocks: List<(Char, Mask)> = [
   (' ', 0x0000_0000),
   ('▁', 0xF000_0000),
@@ -33,7 +35,7 @@ const blocks: List<(Char, Mask)> = [
 
 // Returns the block that has the fewest samples wrong, and how many that is.
 fn best_block(ink: Mask) -> (Glyph, Int) {
-  var best = Glyph { char: ' ', is_inverted: false }, fewest_wrong = samples_per_cell + 1
+  var best = blank, fewest_wrong = samples_per_cell + 1
   for (char, mask) in blocks {
     for is_inverted in [false, true] {
       wrong = differences(ink, if is_inverted { ~mask } else { mask })
@@ -56,7 +58,7 @@ pub const near_enough = 8
 pub fn nearest(ink: Mask) -> Glyph {
   (block, wrong) = best_block(ink)
   (dots, covered) = dots_of(ink)
-  is_lost = block == Glyph { char: ' ', is_inverted: false } and dots.count_ones() >= 2
+  is_lost = block == blank and dots.count_ones() >= 2
   is_poor = wrong > near_enough and wrong > differences(ink, covered)
   if is_lost or is_poor { Glyph { char: braille(dots), is_inverted: false } } else { block }
 }

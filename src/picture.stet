@@ -47,10 +47,10 @@ type Cell {
   is_reserved: Bool = false,
 }
 
-pub type Picture { pub readonly camera: Camera, cells: List<Cell> }
+pub type Picture { pub readonly camera: Camera, cells: List<Cell>, has_colors: Bool }
 
-pub fn Picture.new(camera: Camera) -> Picture {
-  Picture { camera, cells: List.filled(camera.columns * camera.rows, Cell {}) }
+pub fn Picture.new(camera: Camera, has_colors: Bool = true) -> Picture {
+  Picture { camera, cells: List.filled(camera.columns * camera.rows, Cell {}), has_colors }
 }
 
 // Paints a shape, apart from a rim that's `inset` meters wide.
@@ -157,14 +157,14 @@ fn Cell.is_plain(self) -> Bool { @samples.all(paint => paint == @samples[0]) }
 
 pub fn Picture.draw(self, edit frame: Frame) {
   for position, cell in @cells {
-    (char, style) = cell.look()
+    (char, style) = cell.look(@has_colors)
     frame.put(position % @camera.columns, position / @camera.columns, "{char}", style)
   }
 }
 
 // A character has two colors. The ink takes the cell's highest layer, or its highest paint if it's
 // all one layer, and the background is a blend of the rest.
-fn Cell.look(self) -> (Char, Style) {
+fn Cell.look(self, has_colors: Bool) -> (Char, Style) {
   top = @samples.max_by(paint => Int(paint)) else panic("a cell has samples")
   color = top.rgb.color()
   if @is_plain() {
@@ -201,6 +201,12 @@ fn Cell.look(self) -> (Char, Style) {
   }
 
   glyph = if is_one_layer { glyphs.nearest_block(mask) } else { glyphs.nearest(mask) }
+
+  // With no colors, ink means something solid. The bay is only paint, so it's dotted instead.
+  if not has_colors and (top.layer is :ground or glyph == glyphs.blank) {
+    return (@bay_dot(), Style {})
+  }
+
   style = Style {
     color: blend(ink).color(),
     background: blend(rest).color(),
@@ -208,4 +214,16 @@ fn Cell.look(self) -> (Char, Style) {
   }
 
   (glyph.char, style)
+}
+
+// A cell that's less than half bay has a Braille dot, which can be put where the bay is.
+fn Cell.bay_dot(self) -> Char {
+  var gray = List<Int>()
+  for sample, paint in @samples {
+    if paint is :bay { gray.push(sample) }
+  }
+
+  if 2 * gray.size >= samples_per_cell { return '.' }
+  middle = gray.get(gray.size / 2) else return ' '
+  glyphs.braille(glyphs.dot(middle % across / 2, middle / across / 2))
 }

@@ -218,7 +218,7 @@ fn draw_map(edit frame: Frame, app: App, remark: Remark) {
 
   attempt = app.shown()
   camera = camera_for(app, frame, remark)
-  var picture = Picture.new(camera)
+  var picture = Picture.new(camera, app.has_colors)
   scene.paint_depot(edit picture, attempt.depot)
   bright_until = if app.replay is none { 0 } else { app.moment() }
   scene.paint_tracks(edit picture, attempt.history, bright_until, app.replay?.only_unit)

@@ -200,7 +200,13 @@ pub fn misdrawn_without_colors(
   current: Rig,
   place: Depot,
 ) -> List<(Size, Size)> {
-  cells_that_fail(map, camera, current, place, (cell, samples) => cell.is_true_without_colors(samples))
+  cells_that_fail(
+    map,
+    camera,
+    current,
+    place,
+    (cell, samples) => cell.is_true_without_colors(samples),
+  )
 }
 
 fn cells_that_fail(
