@@ -35,6 +35,21 @@ test "a close-up follows the last trailer's hitch, and is as true as the overvie
   expect misdrawn(game.map(), camera, current, place) == []
 }
 
+test "a gap at a hitch isn't drawn as solid rig in the close-up" {
+  var game = Game.at_job(2)
+  for (wheel, steps) in [(0, 160), (4, 60), (-8, 10)] { game.back(wheel, steps) }
+  game.press(" z")
+  (place, current) = (depots.all[2], copy game.app.attempt.rig())
+  expect misdrawn(game.map(), scene.close_up(place, 80, 19, current.hitch(1)), current, place) == []
+}
+
+test "the hitches of a jackknifed road train are true in the overview" {
+  var game = Game.at_job(5)
+  for (wheel, steps) in [(0, 100), (-7, 60)] { game.back(wheel, steps) }
+  expect game.shows("JACKKNIFE") and game.shows(" 14.8 m ")
+  game.expect_map(game.app.attempt.rig(), depots.all[5])
+}
+
 test "reading the map back notices a rig, a bay or an obstacle that isn't as it's drawn" {
   var game = Game.at_job(0)
   place = depots.all[0]
