@@ -19,7 +19,7 @@ pub fn cells(frame: Frame) -> List<List<Cell>> {
 
 // Returns whether a character has ink at a place in its cell, from (0, 0) at the top left to
 // (1, 1). This goes by Unicode's names for them, and not by the table that chose them.
-fn has_ink(char: Char, x: F64, y: F64) -> Bool {
+pub fn has_ink(char: Char, x: F64, y: F64) -> Bool {
   code = Int(char)
   match char {
     '▁'..='█' => 1.0 - y < F64(code - 0x2580) / 8.0
@@ -29,12 +29,23 @@ fn has_ink(char: Char, x: F64, y: F64) -> Bool {
     '▘' => x < 0.5 and y < 0.5
     '▝' => x > 0.5 and y < 0.5
     '▚' => (x < 0.5) == (y < 0.5)
+    '━'..='╻' => is_on_heavy_line(char, x, y)
     '\u{2800}'..='⣿' => {
       order = if x < 0.5 { [0, 1, 2, 6] } else { [3, 4, 5, 7] }
       ((code >> order[(y * 4.0).to_int_clamped(0, 3)]) & 1) == 1
     }
     else => false
   }
+}
+
+// A heavy line has arms that meet in the middle of the cell, and reach over the samples on each side
+// of it.
+fn is_on_heavy_line(char: Char, x: F64, y: F64) -> Bool {
+  has_arm = ["┃╹┗┛┣┫┻╋", "┃╻┏┓┣┫┳╋", "━╸┓┛┫┳┻╋", "━╺┏┗┣┳┻╋"].map(each => each.contains("{char}"))
+  (is_upright, is_level) = ((x - 0.5).abs() < 0.14, (y - 0.5).abs() < 0.07)
+  (is_upright and has_arm[if y < 0.5 { 0 } else { 1 }])
+    or (is_level and has_arm[if x < 0.5 { 2 } else { 3 }])
+    or (is_upright and is_level and has_arm.count(has => has) > 1)
 }
 
 // Returns which of a cell's 2 by 4 dots have ink, counting row by row.
@@ -139,7 +150,7 @@ pub fn is_all_dirt(camera: Camera, column: Size, row: Size, current: Rig, place:
 data Sample { thing: Thing, is_inked: Bool, color: Color }
 
 // Just under a third of a cell's 32 samples.
-const tolerance = 10
+pub const tolerance = 10
 
 fn Cell.is_true_to(self, samples: [Sample]) -> Bool {
   top = samples.max_by(sample => Int(layer(sample.thing)))?.thing else panic("there are 32")
