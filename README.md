@@ -75,7 +75,7 @@ What the screen is told to draw. These proofs stop at the calls that paint a sha
 ## What's only tested
 - The trailers swing as the textbook equations say, stay coupled and never slide sideways. A rig can't run into itself before a hitch jackknifes, so the judge doesn't look for that.
 - Every depot is fenced and can be parked: by a fixed list of moves, by a driver who listens to the spotter only once a second, and through the real keys and screen. After a generated mistake, a driver who obeys at a steady pace parks within two pulls forward, or is told to give up. After three generated mistakes in either gear, so does a driver who obeys once a second at the real speeds, though the pulls aren't counted.
-- The map agrees with the judge. Each character of the real screen is read back, while driving, in the close-up and in the replay. The outline of the rig, the scenery or the bay is right to within a third of the cell, and each trailer has its own color. Where the rig and scenery share a cell, the rig is drawn and the scenery only tints the rest. A mark covers its cell. The overview has the whole yard in it. The close-up may cut off either end of the rig, but shows the mark that the words are about.
+- The map agrees with the judge. Each character of the real screen is read back, while driving, in the close-up and in the replay. The outline of the rig, the scenery or the bay is right to within a third of the cell, and each trailer has its own color. The one exception is a rare gap at a hitch that no character fits so well, which gets the nearest. Where the rig and scenery share a cell, the rig is drawn and the scenery only tints the rest. A mark covers its cell. The overview has the whole yard in it. The close-up may cut off either end of the rig, but shows the mark that the words are about.
 - The rig, the scenery, the bay and the tracks stand out from the ground with 256 colors or 16. With none, the bay is dotted, edges included, and only what's solid has blocks. Scenery or bay then can't be seen in a cell that it shares with the rig.
 - The `X` and its words, for each hitch, corner and drawbar, and the `!` for a close call or a corner outside the bay.
 - The hitches' labels agree with the gauges, and hide no mark, no name, none of the rig and no solid outline. Along each depot's way in, at 80 by 24, each is on the left and nearest to its own hitch. G changes nothing else on the screen, in a drive or in the logbook.

@@ -33,10 +33,29 @@ const blocks: List<(Char, Mask)> = [
   ('▚', 0xCCCC_3333),
 ]
 
-// Returns the block that has the fewest samples wrong, and how many that is.
-fn best_block(ink: Mask) -> (Glyph, Int) {
+// These run through the middle of a cell, where blocks and dots can only have an edge.
+const lines: List<(Char, Mask)> = [
+  ('┃', 0x6666_6666),
+  ('━', 0x000F_F000),
+  ('╹', 0x0000_6666),
+  ('╻', 0x6666_0000),
+  ('╸', 0x0003_3000),
+  ('╺', 0x000C_C000),
+  ('┏', 0x666E_E000),
+  ('┓', 0x6667_7000),
+  ('┗', 0x000E_E666),
+  ('┛', 0x0007_7666),
+  ('┣', 0x666E_E666),
+  ('┫', 0x6667_7666),
+  ('┳', 0x666F_F000),
+  ('┻', 0x000F_F666),
+  ('╋', 0x666F_F666),
+]
+
+// Returns the choice that has the fewest samples wrong, and how many that is.
+fn best_of(choices: [(Char, Mask)], ink: Mask) -> (Glyph, Int) {
   var best = blank, fewest_wrong = samples_per_cell + 1
-  for (char, mask) in blocks {
+  for (char, mask) in choices {
     for is_inverted in [false, true] {
       wrong = differences(ink, if is_inverted { ~mask } else { mask })
       if wrong < fewest_wrong { (best, fewest_wrong) = (Glyph { char, is_inverted }, wrong) }
@@ -48,19 +67,28 @@ fn best_block(ink: Mask) -> (Glyph, Int) {
 
 fn differences(a: Mask, b: Mask) -> Int { Int((a ^ b).count_ones()) }
 
-pub fn nearest_block(ink: Mask) -> Glyph { best_block(ink).0 }
+pub fn nearest_block(ink: Mask) -> Glyph { best_of(blocks, ink).0 }
 
 // A block looks more solid than dots, so it's kept if it has no more samples wrong than this.
 pub const near_enough = 8
 
+// A line looks least like the rest of an outline, so it's used only to keep within a third.
+pub fn nearest(ink: Mask) -> Glyph {
+  (glyph, wrong) = block_or_dots(ink)
+  if 3 * wrong <= samples_per_cell { return glyph }
+  (line, line_wrong) = best_of(lines, ink)
+  if line_wrong < wrong { line } else { glyph }
+}
+
 // Falls back on Braille dots if they fit where no block does, or if the nearest block would leave
 // out something thin, such as a drawbar.
-pub fn nearest(ink: Mask) -> Glyph {
-  (block, wrong) = best_block(ink)
+fn block_or_dots(ink: Mask) -> (Glyph, Int) {
+  (block, wrong) = best_of(blocks, ink)
   (dots, covered) = dots_of(ink)
   is_lost = block == blank and dots.count_ones() >= 2
   is_poor = wrong > near_enough and wrong > differences(ink, covered)
-  if is_lost or is_poor { Glyph { char: braille(dots), is_inverted: false } } else { block }
+  if not is_lost and not is_poor { return (block, wrong) }
+  (Glyph { char: braille(dots), is_inverted: false }, differences(ink, covered))
 }
 
 // Braille has 2 dots across and 4 down. This returns the bit for one of them.
@@ -97,4 +125,5 @@ test nearest {
   0x8888_8888 => Glyph { char: '▊', is_inverted: true }
   0x000F_0000 => Glyph { char: '⠤', is_inverted: false }
   0x00FF_0000 => Glyph { char: '⠤', is_inverted: false }
+  0x0666_6660 => Glyph { char: '┃', is_inverted: false }
 }

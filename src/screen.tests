@@ -50,6 +50,17 @@ test "the hitches of a jackknifed road train are true in the overview" {
   game.expect_map(game.app.attempt.rig(), depots.all[5])
 }
 
+// This is the open question in NOTES.md.
+test "a gap that no character fits leaves just its own cell more than a third wrong" {
+  var game = Game.at_job(4)
+  for (gear, wheel, steps) in [(Gear.forward, -7, 20), (:backward, 3, 30), (:backward, 0, 10)] {
+    drive(edit game.app.attempt, gear, wheel, steps)
+  }
+
+  (place, current) = (depots.all[4], copy game.app.attempt.rig())
+  expect misdrawn(game.map(), game.overview(place), current, place) == [(28, 3)]
+}
+
 test "reading the map back notices a rig, a bay or an obstacle that isn't as it's drawn" {
   var game = Game.at_job(0)
   place = depots.all[0]

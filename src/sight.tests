@@ -38,8 +38,8 @@ pub fn has_ink(char: Char, x: F64, y: F64) -> Bool {
   }
 }
 
-// A heavy line has arms that meet in the middle of the cell, and reach over the samples on each side
-// of it.
+// A heavy line has arms that meet in the middle of the cell, and reach over the samples on each
+// side of it.
 fn is_on_heavy_line(char: Char, x: F64, y: F64) -> Bool {
   has_arm = ["┃╹┗┛┣┫┻╋", "┃╻┏┓┣┫┳╋", "━╸┓┛┫┳┻╋", "━╺┏┗┣┳┻╋"].map(each => each.contains("{char}"))
   (is_upright, is_level) = ((x - 0.5).abs() < 0.14, (y - 0.5).abs() < 0.07)
