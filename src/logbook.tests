@@ -67,6 +67,21 @@ test "the file's layout stays as it was first written" {
   expect decode(file.replace("waiting", "wailing").bytes) fails :not_whole
 }
 
+test "a best run that an earlier version saved keeps its stars" {
+  steps = [(0, 90), (-4, 60), (4, 60), (0, 100)].flat_map(((wheel, count)) => {
+    List.filled(count, "\{\"gear\":\"backward\",\"wheel\":{wheel}}")
+  })
+
+  file = concat([
+    `{"best_runs":[{"depot":"Roadhouse","steps":[`,
+    steps.join(","),
+    `],"wheel":0,"has_taken_over":false,"has_used_spotter":true}]}`,
+  ])
+
+  run = decode(file).best.by_depot["Roadhouse"]
+  expect run.stars() == 2 and run.score().shunts_and_distance() == "0 shunts, 31.0 m"
+}
+
 test "something else isn't a logbook" {
   expect decode(each("", "hello", "\{}", "[]", "null", `{"best_runs":[]}x`).bytes) fails :not_whole
 }

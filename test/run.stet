@@ -59,6 +59,7 @@ fn main() {
   play([("", "A drive is waiting at Roadhouse")])
 
   write_long_drive()
+  play([("", "waiting at The Last Job"), ("\r", "Enter again")])
   play([("", "waiting at The Last Job"), ("m", "5,143 shunts"), ("aa", "Wheel 10°L")])
   play([("", "waiting at The Last Job"), ("m", "Wheel 10°L"), ("r\x1b[H", " 0.0 m of 5143.0 m")])
   play([
