@@ -2,7 +2,6 @@
 
 ## Open questions
 - May a rare cell at a hitch be just over a third wrong? Some gaps there have a shape that no block, Braille or line character comes within a third of. For now the nearest is drawn, which has been 11 or 12 of the cell's 32 parts wrong, after about one random drive in 16,000 at 80 by 24. In Opal Mine, pull forward 2 m at 35° right, and back 3 m at 15° left and 1 m centered: it's row 5, column 29. The cure would be to shift the whole map by part of a cell for that frame, which would be more noticeable than the fault.
-- Should a hitch's label be left out when there's no room for it on the left, as when the rig is hard against the fence at the map's edge? For now it's kept, in the nearest place that has room, which may be on the right.
 
 ## Rules that must always hold
 1. Each trailer follows its hitch as a real one does. It stays coupled, and its tires never slide sideways.
@@ -16,6 +15,7 @@
 9. Quitting and coming back never changes what happened, and never wins back a star.
 10. Quitting a game in which I did nothing never changes the waiting drive.
 11. A second of doing what the spotter calls never crashes me, at that gear's real speed.
+12. A logbook that an earlier version saved still opens, with the same runs and stars.
 
 ## Other rules
 - The rig backs at 1 m/s and pulls forward at 2.5 m/s, in steps of 10 cm. It starts and stops at once, and the wheel turns in notches of 5°, up to 40°.

@@ -29,7 +29,9 @@ Get the whole rig into the gray bay, facing out, and stop. You crash if any part
 
 Left and right are the driver's. Each hitch's gauge leans the way its trailer has swung, and a hollow needle shows where it will be after you back 2 m more. Steer toward the first needle to straighten the first trailer. Each trailer steers the next in the same way, so with three you have to act early. Pulling forward with the wheel near the center straightens them all. But near full lock it folds the first hitch, and can jackknife it.
 
-G puts each gauge's reading on the map, such as `24°L`, in its trailer's color. The label is about 5 m out from the hitch, on the left of the truck or trailer that pulls it. It steps aside for the rig, a mark or the outline of anything solid, so hard against the fence it may have to go on the right. The angles are off when the game opens, and cost no star.
+G puts each gauge's reading on the map, such as `24°L`, in its trailer's color. The label is about 5 m out from the hitch, on the left of the truck or trailer that pulls it. It steps aside for the rig, a mark or the outline of anything solid, so at the fence or the close-up's edge it may have to go on the right. The angles are off when the game opens, and cost no star.
+
+The rig rolls on while the terminal is frozen, and your keys wait until it takes output again, so you can crash unseen. SIGTERM or SIGHUP then ends the game without keeping the drive, though closing the terminal does.
 
 You win a star for parking, one for doing without the spotter, and one for doing without a takeover.
 
@@ -55,14 +57,15 @@ The rules of the game:
 - A rig never drives on from a crash.
 - Your attempt's history is one unbroken drive from the depot's start, however often you take over. Each step adds one moment, with the wheel and the gear that you used, and changes no earlier one.
 - Nothing in the replay changes that history, except taking over. No key winds a replay past its end.
-- Taking over keeps the history up to the chosen moment, and leaves the rig stopped there with the wheel as it was. It's refused only at the moment of a crash or a park.
-- You can keep to any move that the spotter calls for a full second, which is 1 m in reverse or 2.5 m going forward, without a crash. The spotter checks that before each call. It's only tested that the calls get you in, and that he doesn't give up too soon.
+- Taking over keeps the history up to the chosen moment, and leaves the rig stopped there with the wheel as it was. It's refused only at the moment of a crash or a park, though it asks first if a drive is waiting.
+- You can keep to any move that the spotter calls for a full second, which is 1 m in reverse or 2.5 m going forward, without a crash. The spotter checks that before each call. It's only tested that the call on the screen is that one, that the calls get you in, and that he doesn't give up too soon.
 
 The logbook. These proofs stop short of the file. It's only tested that every park and quit is saved, that the file is read and written correctly, that an unusable one is noticed, that a save is all or nothing, and that games take turns.
 - Every best run has parked, in the depot that it's kept for. A run that's offered becomes the best exactly when it has parked, and is its depot's first or is better by stars, then shunts, then distance. Counting those is only tested.
 - A drive is kept as a list of its steps. Driving those again, in the same depot, gives back every moment, the wheel, and whether you took over or used the spotter.
 - A save keeps each best run that it has read, or a better one. It writes nothing if the file was found unusable when the game opened.
 - Logging a park leaves the waiting drive alone. If it's as your game found it, logging a quit replaces it with your attempt, or clears it if the attempt has parked or is at 0.0 m. Otherwise it's replaced exactly when your attempt has rolled in this game, is past 0.0 m and hasn't parked. Keeping track of whether it has rolled is only tested. A new game's attempt is the waiting drive.
+- Quitting a game that has only been opened leaves the waiting drive as it is, whatever another game has made it. This takes it that a drive which is read from the file has moved and is still in gear, which is only tested.
 - While a drive that you haven't returned to is waiting, starting a depot or taking over only raises the question, unless it's up already. Showing the question, and ending it, are only tested.
 - Opening or closing a best run's replay doesn't change your attempt. Taking over from an earlier moment of one counts as a takeover, and as using the spotter exactly if that run did. The takeover itself changes no best run. But in the bay it parks you at once, and that park may be a new best.
 
@@ -80,5 +83,5 @@ What the screen is told to draw. These proofs stop at the calls that paint a sha
 - The `X` and its words, for each hitch, corner and drawbar, and the `!` for a close call or a corner outside the bay.
 - The hitches' labels agree with the gauges, and hide no mark, no name, none of the rig and no solid outline. Along each depot's way in, at 80 by 24, each is on the left and nearest to its own hitch. G changes nothing else on the screen, in a drive or in the logbook.
 - The replay's dots on open dirt are just where the tires rolled, unless a label covers them. There are none in a cell that has an edge in it, such as the bay's. The timeline, and finding where a jackknife began.
-- The keys, the speeds, the gauges and how many stars you win. Generated keys are played on the game and on a plain model, and the screen is compared with the model after each move.
+- The keys, the speeds, the gauges and how many stars you win. Generated keys are played on the game and on a plain model, and the screen is compared with the model after each move. On generated keys, a waiting drive is replaced only by Enter while the question is on the screen.
 - The logbook, through the real keys and screen: what you're told, each way of quitting, and files that are damaged, missing or can't be written. On a simulated machine a game is killed, loses power and meets a failing disk as it saves, and three games save at once. Two games take generated turns to drive and quit, and the waiting drive is compared with a plain model.
