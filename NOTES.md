@@ -28,7 +28,7 @@
 - The close-up follows the last hitch. It centers on a crash, and pans as far as it must to show a `!`, or the `◆` at its moment.
 - The spotter knows one way into each depot, and gives up on a rig that can neither safely back in by it nor pull forward, which may be after a long pull. Once a rig is going forward, it's kept going for at least 4 m if there's room. The spotter's route is dotted on the map, except in the replay, where it would cover the tracks.
 - The spotter calls a pull forward only if the wheel can be held for 3 m, and eases a turn that would fold hitch 1 beyond 60°. If the way is blocked, he calls another wheel only if a second of it leaves the rig fit to back in.
-- With no colors, a cell that's at least half bay has a `.`, and one with less has a single dot where the bay is. A cell that shows something solid has no dot.
+- With no colors, a cell that's at least half bay has a `.`, and one with less has a single dot where the bay is. A cell that shows something solid, or is over a quarter solid, has no dot.
 - G turns the angles on or off wherever the map is shown, and changes nothing else. They're off when the game opens, then stay as I set them, and aren't saved.
 - With the angles on, each hitch has a label that says what its gauge says, in its trailer's color. It's 5 m out from the hitch, on the left of the unit that pulls it.
 - By rules 2 and 4, a label never covers the rig, the outline of anything solid, a mark, a name or another label. It moves to the nearest place that has room. It goes up to 2 m further for open ground, and up to 5 m further to stay on the left and nearest to its own hitch. On scenery it's a dark blue sign, which still shows as solid. It may cover tracks, the spotter's route and a sliver of the bay's edge.

@@ -155,6 +155,10 @@ fn Cell.backing(self) -> Paint? {
 
 fn Cell.is_plain(self) -> Bool { @samples.all(paint => paint == @samples[0]) }
 
+fn Cell.is_nearly_bare(self) -> Bool {
+  @samples.count(paint => paint.layer is not :ground) <= near_enough
+}
+
 pub fn Picture.draw(self, edit frame: Frame) {
   for position, cell in @cells {
     (char, style) = cell.look(@has_colors)
@@ -203,7 +207,7 @@ fn Cell.look(self, has_colors: Bool) -> (Char, Style) {
   glyph = if is_one_layer { glyphs.nearest_block(mask) } else { glyphs.nearest(mask) }
 
   // With no colors, ink means something solid. The bay is only paint, so it's dotted instead.
-  if not has_colors and (top.layer is :ground or glyph == glyphs.blank) {
+  if not has_colors and (top.layer is :ground or (glyph == glyphs.blank and @is_nearly_bare())) {
     return (@bay_dot(), Style {})
   }
 

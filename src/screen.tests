@@ -495,6 +495,19 @@ test "with no colors the bay is dotted and only what's solid has blocks, at any 
   game.expect_dotted_bay()
 }
 
+test "with no colors a row may end in a blank, and the rig's side may run through a sample" {
+  (columns, rows, steps) = each((20, 13, 378), (94, 27, 390))
+  var game = Game.at_job(1, columns, rows)
+  fixtures.back_in(edit game.app.attempt, steps)
+  game.expect_dotted_bay()
+}
+
+test "with no colors the dock isn't dotted in a cell that it shares with a sliver of the rig" {
+  var game = Game.at_job(4, 24, 11)
+  fixtures.back_in(edit game.app.attempt, 476)
+  game.expect_dotted_bay()
+}
+
 test "with no colors every bay is dotted at 80 by 24, whether it's empty or the rig is in it" {
   job = each(0..depots.all.size)
   var game = Game.at_job(job)

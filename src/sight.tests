@@ -4,7 +4,7 @@ import colors { ColorSupport }
 import extra/tui { Color, Frame, Style }
 import ./depot { Depot }
 import ./fixtures { pose }
-import ./geometry { Point, Rectangle, Shape }
+import ./geometry { Point, Rectangle, Shape, point }
 import ./paint { Layer, Paint, unit_paint }
 import ./picture { Camera }
 import ./rig { Part, Rig }
@@ -13,7 +13,12 @@ pub data Cell { char: Char, style: Style }
 
 pub fn cells(frame: Frame) -> List<List<Cell>> {
   frame.runs().map(runs => {
-    runs.flat_map(run => run.text.char_list().map(char => Cell { char, style: run.style }))
+    var line =
+      runs.flat_map(run => run.text.char_list().map(char => Cell { char, style: run.style }))
+
+    // Runs leave out the last blanks.
+    line.grow_to(frame.columns, Cell { char: ' ', style: Style {} })
+    line
   })
 }
 
@@ -186,16 +191,14 @@ pub fn misdrawn(
   cells_that_fail(map, camera, current, place, (cell, samples) => cell.is_true_to(samples))
 }
 
-// With no colors, only what's solid has blocks or is inverted, and the bay is never blank.
+// With no colors, only what's solid has blocks or is inverted, and the bay is dotted unless over a
+// quarter of its cell is solid.
 fn Cell.is_true_without_colors(self, samples: [Sample]) -> Bool {
-  if samples.any(sample => layer(sample.thing) is not :ground) {
-    has_bay = samples.any(sample => sample.thing is :bay)
-    if @char == ' ' and not @style.reverse { return not has_bay }
-    return samples.count(sample => layer(sample.thing) is not :ground) < tolerance or @char != '.'
-  }
-
-  if @style.reverse or @char is '─'..='▟' { return false }
+  solid = samples.count(sample => layer(sample.thing) is not :ground)
   gray = samples.count(sample => sample.thing is :bay)
+  if 4 * solid > 32 { return @char != '.' }
+  if solid > 0 { return @char != ' ' or @style.reverse or gray == 0 }
+  if @style.reverse or @char is '─'..='▟' { return false }
   if gray == 0 { return @char != '.' }
   if gray == samples.size or @char is 'A'..='Z' | '0'..='9' | '°' { return @char != ' ' }
 
@@ -204,20 +207,26 @@ fn Cell.is_true_without_colors(self, samples: [Sample]) -> Bool {
   @dots().size == 1 and samples.any(sample => sample.is_inked and sample.thing is :bay)
 }
 
-// The same, for a map that's drawn for a terminal with no colors.
+// The same, for a map that's drawn for a terminal with no colors. An edge that runs exactly through
+// a sample may be rounded either way, so a cell is also looked at from a nanometer to each side.
 pub fn misdrawn_without_colors(
   map: [List<Cell>],
   camera: Camera,
   current: Rig,
   place: Depot,
 ) -> List<(Size, Size)> {
-  cells_that_fail(
-    map,
-    camera,
-    current,
-    place,
-    (cell, samples) => cell.is_true_without_colors(samples),
-  )
+  var wrong = List<(Size, Size)>()
+  for tries, (x, y) in [(0.0, 0.0), (1.0, 1.0), (1.0, -1.0), (-1.0, 1.0), (-1.0, -1.0)] {
+    moved = Camera { ..camera, center: camera.center + point(x, y) * 1e-9 }
+    found = cells_that_fail(map, moved, current, place, (cell, samples) => {
+      cell.is_true_without_colors(samples)
+    })
+
+    wrong = found.filter(cell => tries == 0 or wrong.has(cell))
+    if wrong.is_empty() { break }
+  }
+
+  wrong
 }
 
 fn cells_that_fail(
