@@ -50,7 +50,6 @@ test "the hitches of a jackknifed road train are true in the overview" {
   game.expect_map(game.app.attempt.rig(), depots.all[5])
 }
 
-// This is the open question in NOTES.md.
 test "a gap that no character fits leaves just its own cell more than a third wrong" {
   var game = Game.at_job(4)
   for (gear, wheel, steps) in [(Gear.forward, -7, 20), (:backward, 3, 30), (:backward, 0, 10)] {
