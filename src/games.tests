@@ -2,7 +2,7 @@
 import io
 import sim
 import server/scenarios {
-  becomes_true, main_host, power_loss, read_file, read_file_bytes, wait, write_file,
+  becomes_true, main_host, power_loss, read_file, read_file_bytes, run_command, wait, write_file,
 }
 import ./attempt { Attempt }
 import ./best_runs { BestRuns }
@@ -514,5 +514,40 @@ test "games that park and quit at the same time lose none of each other's runs" 
 
     expect games.all(game => not game.process.terminal_output().contains("Not saved"))
     expect ["Roadhouse", "Wool Shed", "The Bore"].map(saved_steps) == [300, 390, 710]
+  })
+}
+
+test "only a key that works in the menu ends the question, and Ctrl-C keeps the drive"
+    with scenarios {
+  on_machine(() => {
+    leave_the_15_m_drive()
+    game = OpenGame()
+    for (key, has_no_run, is_asking) in [
+      ("b", true, false),
+      ("\r", true, true),
+      ("z", true, true),
+      ("g", true, true),
+      ("b", true, false),
+      ("\r", true, true),
+      (up, false, false),
+      ("\r", false, true),
+    ] {
+      game.press(key)
+      expect game.shows("> 1. Roadhouse") and game.shows("No run to watch yet") == has_no_run
+      expect game.asks_about("Roadhouse") == is_asking
+    }
+
+    game.press("\x03")
+    expect game.process.wait_for_exit(1s) == 130
+    expect waiting_in_next_game() == "Roadhouse 15.0 m 0 shunts STOPPED"
+  })
+}
+
+test "the command line has help, and refuses what it doesn't know" with scenarios {
+  on_machine(() => {
+    (help, unknown, bare) = (run_command("--help"), run_command("--fast"), run_command("--logbook"))
+    expect help.exit_code == 0 and help.stdout.contains("--logbook FILE")
+    expect unknown.exit_code == 2 and unknown.stderr.contains("unknown option --fast")
+    expect bare.exit_code == 2 and bare.stderr.contains("needs a value")
   })
 }

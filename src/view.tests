@@ -319,3 +319,89 @@ test "the spotter is silent in the replay and after a crash" {
   game.wait(100)
   expect game.shows("JACKKNIFE") and game.find_mark('X') is not none
 }
+
+test "the zoom stays through a restart and another depot, and Z does nothing in the menu" {
+  var game = Game.new(), zoomed = Game.at_job(1)
+  game.press("znmz{down}\r")
+  expect game.shows("Wool Shed") and game.map() != zoomed.map()
+  zoomed.press("z")
+  expect game.map() == zoomed.map()
+}
+
+test "the heading names the tracks that T shows, and each replay opens on all of them" {
+  var game = Game.at_job(3)
+  game.back(0, 50)
+  game.press("r")
+  for tracks in ["All tracks", "Trailer 1", "Trailer 2", "The truck", "All tracks"] {
+    expect game.line_with("REPLAY").contains(tracks)
+    game.press("t")
+  }
+
+  game.press("rr")
+  expect game.line_with("REPLAY").contains("All tracks")
+}
+
+test "after a scrape, only the keys that are listed do anything" {
+  var game = Game.new()
+  game.press(up)
+  game.wait(1)
+  expect game.line_with("Roadhouse").ends_with("1 shunt   ↑ FORWARD")
+  game.wait(100)
+  expect game.line_with("Roadhouse").ends_with(" 5.6 m   1 shunt     STOPPED")
+  expect game.line_with("SCRAPE") == "SCRAPE! The truck's front left corner hit the fence."
+  expect game.line_with("Z zoom") == "R replay and take over  Z zoom  N start again  M menu  Q quit"
+  for key in ["h", left, down, "\r"] { game.expect_ignored(key) }
+
+  game.press("r")
+  expect game.line_with("Esc back") == "←→ wind  ↓↑ inch  Space play  T tracks  Esc back"
+  game.expect_ignored("j")
+  game.press(left)
+  expect game.shows("REPLAY 4.6 m") and game.shows("T tracks  Enter take over  Esc back")
+}
+
+fn Game.expect_ignored(edit self, key: Str) {
+  (app, screen) = (copy @app, sight.cells(@frame()))
+  @press(key)
+  @wait(1)
+  expect @app == app and sight.cells(@frame()) == screen
+}
+
+test "the spotter stays through a takeover but not a restart, and the praise names each lost star" {
+  var game = Game.new()
+  for has_spotter in [true, false] {
+    if has_spotter { game.press("h") }
+    game.back(0, 20)
+    game.press("r{left}\r")
+    expect game.shows(" 1.0 m ")
+    expect game.shows("Spotter: ↓ Come on back, and hold the wheel there.") == has_spotter
+    for (wheel, steps) in [(0, 80), (-4, 60), (4, 60)] { game.back(wheel, steps) }
+    game.finish_with(10)
+    expect game.shows("New best!")
+    expect game.line_with("PARKED!")
+      == if has_spotter {
+        "PARKED! ★☆☆  Now try it with no spotter and no takeover."
+      } else {
+        "PARKED! ★★☆  Now try it in one go, with no takeover."
+      }
+
+    game.press("n")
+    expect not game.shows("Spotter:")
+  }
+}
+
+test "the spotter calls a full turn forward, and gives up at the end of it" {
+  var game = Game.at_job(4)
+  for (wheel, steps) in [(4, 50), (5, 90)] {
+    fixtures.drive(edit game.app.attempt, :forward, wheel, steps)
+  }
+
+  game.press(" h")
+  expect game.line_with("Spotter:") == "Spotter: ↑ Pull forward, and steer {"→".repeat(13)}"
+  for (wheel, steps) in [(-8, 73), (-7, 25), (-5, 50)] {
+    fixtures.drive(edit game.app.attempt, :forward, wheel, steps)
+  }
+
+  game.press(" ")
+  expect game.shows(" 28.8 m ")
+  expect game.line_with("Spotter:") == "Spotter: I can't get you in from here. Try the replay."
+}
