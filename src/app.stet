@@ -2,14 +2,11 @@
 import ./attempt { Attempt, Recording }
 import ./best_runs { BestRuns }
 import ./depots
-import ./logbook { Logbook, Quit }
+import ./logbook { Logbook, Quit, Verdict }
 import ./replay { Origin, Replay }
 import ./spotter { Call, Spotter }
 
 pub type Job = Size where it < depots.all.size
-
-// What came of a park.
-pub data Verdict { is_new_best: Bool, is_saved: Bool }
 
 pub type App {
   pub readonly job: Job,

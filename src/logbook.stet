@@ -29,6 +29,9 @@ pub data Quit {
 // What a save is for: a run that has just parked, or a quit.
 pub type Entry = park(Attempt) | quit(Quit)
 
+// What came of a park.
+pub data Verdict { is_new_best: Bool, is_saved: Bool }
+
 pub spec fn is_waiting(found: Recording?, book: Logbook) -> Bool {
   drive = book.waiting else return found is none
   found is some(recording) and attempt.is_recording_of(recording, drive)

@@ -1,9 +1,8 @@
 // Loads and saves the logbook, which other games may be sharing.
 import io
-import ./app { Verdict }
 import ./attempt { Attempt }
 import ./best_runs { BestRuns }
-import ./logbook { Entry, Flaw, Logbook }
+import ./logbook { Entry, Flaw, Logbook, Verdict }
 
 // `problem` names the file, and says what's wrong.
 pub data Unusable { problem: Text }

@@ -1,11 +1,11 @@
 // Plays the game by its keys, for the other tests. A Session runs the view with no terminal.
 import extra/term_ui as ui
 import extra/tui { Frame }
-import ./app { App, Verdict }
+import ./app { App }
 import ./attempt { Attempt }
 import ./depot { Depot }
 import ./gauges
-import ./logbook { Logbook }
+import ./logbook { Logbook, Verdict }
 import ./picture { Camera }
 import ./rig { Notch, Rig }
 import ./scene

@@ -2,9 +2,10 @@
 // inside a handler.
 import extra/term_ui as ui
 import extra/tui { Key }
-import ./app { App, Job, Verdict }
+import ./app { App, Job }
 import ./attempt { Attempt }
 import ./best_runs { BestRuns }
+import ./logbook { Verdict }
 import ./menu
 import ./replay { Replay }
 import ./rig { steps_per_meter, steps_per_second }
