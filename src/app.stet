@@ -66,7 +66,7 @@ pub fn App.question(self) -> Text? {
   "Press Enter again to replace the drive that's waiting at {@attempt.depot.name}."
 }
 
-pub fn App.drop_question(edit self) { @is_asking = false }
+pub fn App.end_question(edit self) { @is_asking = false }
 
 // Makes this the player's attempt, in its own depot, with no spotter.
 fn App.adopt(edit self, take attempt: Attempt) {
@@ -82,10 +82,10 @@ pub fn App.start_next(edit self) {
 
 pub fn App.open_menu(edit self) { @select(@job) }
 
-pub fn App.select(edit self, job: Job) { (@menu, @lacks_run, @is_asking) = (job, false, false) }
+pub fn App.select(edit self, job: Job) { (@menu, @lacks_run) = (job, false) }
 
 pub fn App.close_menu(edit self) {
-  (@menu, @is_drive_waiting, @is_asking) = (none, false, false)
+  (@menu, @is_drive_waiting) = (none, false)
   @stop()
 }
 
@@ -104,10 +104,6 @@ pub fn App.as_quit(self) -> Quit {
 pub fn App.log_run(edit self, save_run: fn(edit BestRuns, Attempt) -> Verdict) {
   if @verdict is none and @attempt.status() is :parked { @verdict = save_run(edit @best, @attempt) }
 }
-
-pub fn App.toggle_zoom(edit self) { (@is_zoomed, @is_asking) = (not @is_zoomed, false) }
-
-pub fn App.toggle_angles(edit self) { (@shows_angles, @is_asking) = (not @shows_angles, false) }
 
 pub fn App.toggle_spotter(edit self) {
   @attempt.use_spotter()
@@ -130,11 +126,16 @@ pub fn App.moment(self) -> Size { @replay?.moment else @shown().now() }
 
 pub fn App.open_replay(edit self) { @replay = Replay { moment: @attempt.now() } }
 
+// Has `change` work the replay, if one is open. It's also given the drive that the replay shows.
+pub fn App.edit_replay(edit self, change: fn(edit Replay, Attempt)) {
+  edit replay = @replay else return
+  if @watched is some(run) { change(edit replay, run) } else { change(edit replay, @attempt) }
+}
+
 // Opens a depot's best run in the replay, if it has one.
 pub fn App.watch(edit self, job: Job) {
   claim identical(@attempt, old @attempt)
 
-  @is_asking = false
   if @best.by_depot.get(depots.all[job].name) is some(run) {
     (@watched, @replay) = (run, Replay { moment: 0 })
   } else {
@@ -147,7 +148,7 @@ pub fn App.close_replay(edit self) {
   claim if old @watched is not none { identical(@attempt, old @attempt) }
 
   if @watched is none { @stop() }
-  (@watched, @replay, @is_asking) = (none, none, false)
+  (@watched, @replay) = (none, none)
 }
 
 // Takes the wheel at the moment on the screen, unless the drive had ended by then. A best run
