@@ -29,7 +29,7 @@ fn Game.readings(edit self) -> List<Text> {
 // Returns how far a label is east and north of its hitch, in the overview or a plain close-up.
 fn Game.offset(edit self, hitch: Size) -> Point {
   (place, current) = (copy @app.shown().depot, copy @app.shown().history[@app.moment()].rig)
-  camera: Camera = if @app.is_zoomed {
+  camera: Camera = if @app.display.is_zoomed {
     scene.close_up(place, 80, 19, current.hitch(place.trailers))
   } else {
     @overview(place)
@@ -162,7 +162,7 @@ fn Game.expect_harmless_labels(edit self) {
   (screen, bare) = (sight.cells(@frame()), @map())
   @press("g")
   var map = @map()
-  if not @app.is_zoomed {
+  if not @app.display.is_zoomed {
     (place, current) = (copy @app.shown().depot, copy @app.shown().history[@app.moment()].rig)
     expect @readings().size == place.trailers
     expect sight.misdrawn(map, @overview(place), current, place) == []
@@ -308,7 +308,7 @@ test "a game in which G is pressed goes just as one in which it isn't" (presses:
     angled.wait(2)
 
     var rest = copy angled.app
-    rest.shows_angles = false
+    rest.display.shows_angles = false
     expect rest == plain.app
   }
 }

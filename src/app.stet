@@ -8,71 +8,117 @@ import ./spotter { Call, Spotter }
 
 pub type Job = Size where it < depots.all.size
 
-pub type App {
-  pub readonly job: Job,
-  pub menu: Job? = none,  // While the list of depots is open, this is the one that's selected.
-  pub readonly lacks_run: Bool = false,  // The player asked to watch that depot, which has no run.
-  // The attempt is from the last game, and hasn't been resumed.
-  pub readonly is_drive_waiting: Bool,
-  pub readonly is_asking: Bool = false,  // The screen asks whether to replace that drive.
-  found: Recording?,                     // the drive that was waiting when this game opened
-  pub attempt: Attempt,
-  has_rolled: Bool = false,               // The attempt has rolled in this game.
-  pub readonly watched: Attempt? = none,  // A best run that the replay shows, over the menu.
-  pub replay: Replay? = none,             // This is none while the player is at the wheel.
-  pub is_zoomed: Bool = false,
-  pub shows_angles: Bool = false,
-  pub has_colors: Bool = true,  // The terminal can show them.
-  pub readonly spotter: Spotter? = none,
-  pub readonly best: BestRuns,
-  pub readonly verdict: Verdict? = none,  // This is none until the attempt has parked.
-  pub readonly logbook_problem: Text?,    // why the logbook can't be used
+// Which screen is up.
+pub type Screen =
+  | menu(Menu)                 // the list of depots
+  | best_run(Attempt, Replay)  // a best run's replay, which is opened from the menu
+  | wheel                      // the player's attempt, as it is now
+  | replay(Replay)             // that attempt's replay
+
+pub data Menu {
+  selected: Job,
+  lacks_run: Bool = false,  // The player asked to watch that depot, which has no run.
 }
+
+// How the map is drawn, on whichever screen.
+pub data Display {
+  is_zoomed: Bool = false,
+  shows_angles: Bool = false,
+  has_colors: Bool = true,  // The terminal can show them.
+}
+
+// The drive that was waiting when this game opened, and what has become of it since.
+data FoundDrive { recording: Recording, stage: Stage }
+
+type Stage =
+  | waiting      // It's the attempt, but the player hasn't returned to it.
+  | in_question  // It's still waiting, and the screen asks whether to replace it.
+  | settled      // The player has returned to it, or replaced it.
+
+pub type App {
+  pub readonly screen: Screen,
+  pub display: Display = Display {},
+  found: FoundDrive?,
+
+  // The player's attempt, and what lasts only as long as it does.
+  pub attempt: Attempt,
+  pub readonly job: Job,
+  has_rolled: Bool = false,  // It has rolled in this game.
+  pub readonly spotter: Spotter? = none,
+  pub readonly verdict: Verdict? = none,  // This is none until it has parked.
+
+  pub readonly best: BestRuns,
+  pub readonly logbook_problem: Text?,  // why the logbook can't be used
+}
+  // A drive waits, or is asked about, only on the screens that don't show it.
+  claim if @found is some(drive) and drive.stage is not :settled {
+    @screen is :menu(_) | :best_run(_, _)
+  }
 
 // The game opens on the menu. A waiting drive is behind it, as if the player had just left that.
 pub fn App.new(take book: Logbook, take logbook_problem: Text? = none) -> App {
   claim if book.waiting is some(drive) { identical(result.attempt, drive) }
 
-  is_drive_waiting = book.waiting is not none
-  found = book.waiting?.recording()
+  found = book.waiting.map(drive => FoundDrive { recording: drive.recording(), stage: :waiting })
   attempt = book.waiting else Attempt.new(depots.all[0])
   job = job_of(attempt)
-  App { job, menu: job, is_drive_waiting, found, attempt, best: book.best, logbook_problem }
+  App {
+    screen: :menu(Menu { selected: job }),
+    found,
+    attempt,
+    job,
+    best: book.best,
+    logbook_problem,
+  }
 }
 
 fn job_of(attempt: Attempt) -> Job {
   depots.find(attempt.depot.name) else panic("a drive is in one of the depots")
 }
 
+pub fn App.is_drive_waiting(self) -> Bool { @found?.stage is some(:waiting | :in_question) }
+
+pub fn App.is_asking(self) -> Bool { @found?.stage is some(:in_question) }
+
+// A drive that the player hasn't returned to is replaced only at the second time of asking.
+fn App.has_to_ask(self) -> Bool { @found?.stage is some(:waiting) }
+
+// A best run pauses, so that the answer is about the same moment as the question.
+fn App.ask(edit self) {
+  proved require @has_to_ask()
+
+  if edit @found is some(drive) { drive.stage = :in_question }
+  if edit @screen is :best_run(_, replay) { replay.is_playing = false }
+}
+
+pub fn App.question(self) -> Text? {
+  if not @is_asking() { return none }
+  "Press Enter again to replace the drive that's waiting at {@attempt.depot.name}."
+}
+
+pub fn App.end_question(edit self) {
+  if edit @found is some(drive) and drive.stage is :in_question { drive.stage = :waiting }
+}
+
 pub fn App.start(edit self, job: Job) {
-  claim if old @is_drive_waiting and not old @is_asking {
-    @is_asking and identical(@attempt, old @attempt)
+  claim if (old self).is_drive_waiting() and not (old self).is_asking() {
+    @is_asking() and identical(@attempt, old @attempt)
   }
 
   if @has_to_ask() { @ask() } else { @adopt(Attempt.new(depots.all[job])) }
 }
 
-// A drive that the player hasn't returned to is replaced only at the second time of asking.
-fn App.has_to_ask(self) -> Bool { @is_drive_waiting and not @is_asking }
-
-// A replay pauses, so that the answer is about the same moment as the question.
-fn App.ask(edit self) {
-  @is_asking = true
-  if edit @replay is some(playing) { playing.is_playing = false }
-}
-
-pub fn App.question(self) -> Text? {
-  if not @is_asking { return none }
-  "Press Enter again to replace the drive that's waiting at {@attempt.depot.name}."
-}
-
-pub fn App.end_question(edit self) { @is_asking = false }
-
-// Makes this the player's attempt, in its own depot, with no spotter.
+// Puts the player at the wheel of this attempt, in its own depot, with no spotter.
 fn App.adopt(edit self, take attempt: Attempt) {
   @job = job_of(attempt)
-  (@attempt, @menu, @replay, @spotter, @verdict) = (attempt, none, none, none, none)
-  (@is_drive_waiting, @is_asking, @has_rolled) = (false, false, false)
+  (@attempt, @has_rolled, @spotter, @verdict) = (attempt, false, none, none)
+  @show_attempt(:wheel)
+}
+
+// Once the attempt is on the screen, no drive is waiting any more.
+fn App.show_attempt(edit self, take screen: Screen) {
+  if edit @found is some(drive) { drive.stage = :settled }
+  @screen = screen
 }
 
 // After the last job, this opens the list of depots.
@@ -82,10 +128,11 @@ pub fn App.start_next(edit self) {
 
 pub fn App.open_menu(edit self) { @select(@job) }
 
-pub fn App.select(edit self, job: Job) { (@menu, @lacks_run) = (job, false) }
+pub fn App.select(edit self, job: Job) { @screen = :menu(Menu { selected: job }) }
 
-pub fn App.close_menu(edit self) {
-  (@menu, @is_drive_waiting) = (none, false)
+// The rig waits for a key when the player comes back to it.
+pub fn App.return_to_wheel(edit self) {
+  @show_attempt(:wheel)
   @stop()
 }
 
@@ -97,7 +144,7 @@ pub fn App.roll(edit self) {
 }
 
 pub fn App.as_quit(self) -> Quit {
-  Quit { attempt: @attempt, has_rolled: @has_rolled, found: @found }
+  Quit { attempt: @attempt, has_rolled: @has_rolled, found: @found?.recording }
 }
 
 // If the attempt has just parked, this has `save_run` enter it among the best runs, and save them.
@@ -112,54 +159,63 @@ pub fn App.toggle_spotter(edit self) {
 
 // Returns what the spotter is calling, if the player has one and is driving.
 pub fn App.call(self) -> Call? {
-  if @replay is not none or @shown().status() is not :driving { return none }
+  if @screen is not :wheel or @attempt.status() is not :driving { return none }
   (try @spotter).call(@attempt.rig(), @attempt.depot, @attempt.pulled())
 }
 
 // The drive that's on the screen.
 pub fn App.shown(self) -> read Attempt {
-  if @watched is some(run) { run } else { @attempt }
+  if @screen is :best_run(run, _) { run } else { @attempt }
 }
 
-// The moment of it that's on the screen.
-pub fn App.moment(self) -> Size { @replay?.moment else @shown().now() }
+// The replay that's open, whether of the attempt or of a best run.
+pub fn App.replay(self) -> Replay? {
+  if @screen is :replay(replay) | :best_run(_, replay) { replay } else { none }
+}
 
-pub fn App.open_replay(edit self) { @replay = Replay { moment: @attempt.now() } }
+// The moment that's on the screen.
+pub fn App.moment(self) -> Size { @replay()?.moment else @shown().now() }
+
+pub fn App.open_replay(edit self) { @show_attempt(:replay(Replay { moment: @attempt.now() })) }
 
 // Has `change` work the replay, if one is open. It's also given the drive that the replay shows.
 pub fn App.edit_replay(edit self, change: fn(edit Replay, Attempt)) {
-  edit replay = @replay else return
-  if @watched is some(run) { change(edit replay, run) } else { change(edit replay, @attempt) }
+  match edit @screen {
+    :replay(replay) => change(edit replay, @attempt)
+    :best_run(run, replay) => change(edit replay, run)
+    :menu(_) | :wheel => {}
+  }
 }
 
 // Opens a depot's best run in the replay, if it has one.
 pub fn App.watch(edit self, job: Job) {
   claim identical(@attempt, old @attempt)
 
-  if @best.by_depot.get(depots.all[job].name) is some(run) {
-    (@watched, @replay) = (run, Replay { moment: 0 })
-  } else {
-    @lacks_run = true
+  @screen = match @best.by_depot.get(depots.all[job].name) {
+    some(run) => :best_run(run, Replay { moment: 0 })
+    none => :menu(Menu { selected: job, lacks_run: true })
   }
 }
 
-// The rig waits for a key when the player comes back to it. A best run closes to the menu instead.
+// A best run closes to the menu that it was opened from.
 pub fn App.close_replay(edit self) {
-  claim if old @watched is not none { identical(@attempt, old @attempt) }
+  claim if old @screen is :best_run(_, _) { identical(@attempt, old @attempt) }
 
-  if @watched is none { @stop() }
-  (@watched, @replay) = (none, none)
+  if @screen is :best_run(run, _) { @select(job_of(run)) } else { @return_to_wheel() }
 }
 
 // Takes the wheel at the moment on the screen, unless the drive had ended by then. A best run
 // becomes the attempt. If that would replace a waiting drive, it asks first.
 pub fn App.take_over(edit self) {
-  spec before = old @watched else old @attempt
-  spec chosen = old @replay?.moment else before.now()
+  spec before = if old @screen is :best_run(run, _) { run } else { old @attempt }
+  spec chosen = (old self).replay()?.moment else before.now()
   claim if chosen >= before.now() and before.status() is not :driving {
     identical(self, old self)
-  } else if old @is_drive_waiting and not old @is_asking {
-    @is_asking and identical(@attempt, old @attempt) and identical(@watched, old @watched)
+  } else if (old self).is_drive_waiting() and not (old self).is_asking() {
+    @is_asking()
+      and identical(@attempt, old @attempt)
+      and identical(@shown(), before)
+      and (@screen is :best_run(_, _)) == (old @screen is :best_run(_, _))
   } else {
     identical(@attempt.history[..], before.history[..chosen + 1])
       and identical(@attempt.depot, before.depot)
@@ -167,7 +223,7 @@ pub fn App.take_over(edit self) {
       and @attempt.gear is none
       and @attempt.has_taken_over == (before.has_taken_over or chosen < before.now())
       and @attempt.has_used_spotter == before.has_used_spotter
-      and @replay is none
+      and @screen is :wheel
   }
 
   claim identical(@best, old @best)
@@ -175,10 +231,10 @@ pub fn App.take_over(edit self) {
   if not @can_take_over() { return }
   if @has_to_ask() { return @ask() }
   moment = @moment()
-  if @watched.take() is some(run) { @adopt(run) }
+  if @screen is :best_run(run, _) { @adopt(run) }
   @attempt.take_over(moment)
   @verdict = none
-  @close_replay()
+  @return_to_wheel()
 }
 
 pub fn App.can_take_over(self) -> Bool {

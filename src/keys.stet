@@ -30,8 +30,11 @@ pub type Command =
 
 // Returns what was asked for, if a key that works on this screen was pressed.
 pub fn command(app: App) -> Command? {
-  if app.menu is some(selected) and app.watched is none { return in_menu(selected) }
-  on_map() else if app.replay is none { at_wheel(app) } else { in_replay(app) }
+  match app.screen {
+    :menu(menu) => in_menu(menu.selected)
+    :wheel => on_map() else at_wheel(app)
+    :replay(_) | :best_run(_, _) => on_map() else in_replay(app)
+  }
 }
 
 // A letter works in either case, and may stand in for another key.
@@ -96,7 +99,7 @@ fn in_replay(app: App) -> Command? {
 
 // Returns the line under the map that lists the keys.
 pub fn hints(app: App) -> Text {
-  if app.replay is not none {
+  if app.replay() is not none {
     jump = if app.origin() is none { "" } else { "J cause  " }
     enter = if app.can_take_over() { "Enter take over  " } else { "" }
     return "←→ wind  ↓↑ inch  Space play  T tracks  {jump}{enter}Esc back"

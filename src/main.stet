@@ -25,7 +25,7 @@ const time_to_stop = 5s
 // Takes over the terminal, runs the view until it ends, and then puts the terminal back.
 fn run_on_screen(edit app: App, file: LogbookFile) -> ui.Ending {
   (ending, received) = terminal.full_screen(time_to_stop, screen => with ScreenIo = screen.io() {
-    app.has_colors = ScreenIo.palette() is not :plain | :no_color
+    app.display.has_colors = ScreenIo.palette() is not :plain | :no_color
 
     // `ui.run` would copy the whole history of the drive twice for each step.
     options = ui.Options { uses_mouse: false, uses_alt: false }

@@ -1,7 +1,7 @@
 // The title screen: the list of depots, and how to play.
 import extra/term_ui as ui
 import extra/tui { Frame, Style }
-import ./app { App }
+import ./app { App, Menu }
 import ./depots
 import ./paint { unit_paint }
 import ./rig { TrailerCount }
@@ -22,7 +22,7 @@ const instructions: [Str] = [
   "Space      stop          G  angles on the map  Q  quit",
 ]
 
-pub fn draw(app: App, selected: Size) {
+pub fn draw(app: App, menu: Menu) {
   ui.canvas((edit frame) => {
     left = max((frame.columns - width) / 2, 0)
     top = max((frame.rows - depots.all.size - instructions.size - 5) / 2, 0)
@@ -31,15 +31,15 @@ pub fn draw(app: App, selected: Size) {
 
     for job, place in depots.all {
       row = top + 2 + job
-      pointer = if job == selected { ">" } else { " " }
+      pointer = if job == menu.selected { ">" } else { " " }
       frame.put(left, row, "{pointer} {job + 1}. {place.name.pad_end(14)}", Style {
-        reverse: job == selected,
+        reverse: job == menu.selected,
       })
 
       earned = app.best.by_depot.get(place.name)?.score()
       frame.put(left + 21, row, star_row(earned?.stars else 0), title)
       draw_rig(edit frame, left + 27, row, place.trailers)
-      no_run = if app.lacks_run and job == selected { "No run to watch yet" } else { "" }
+      no_run = if menu.lacks_run and job == menu.selected { "No run to watch yet" } else { "" }
       frame.put(left + 51, row, earned?.shunts_and_distance() else no_run, Style {})
     }
 
@@ -48,7 +48,7 @@ pub fn draw(app: App, selected: Size) {
     }
   })
 
-  if app.is_drive_waiting {
+  if app.is_drive_waiting() {
     waiting = " A drive is waiting at {app.attempt.depot.name}. Press Esc to return to it."
     ui.label(waiting, style: Style { bold: true })
   }

@@ -42,7 +42,7 @@ fn Game.expect_fair_questions(edit self, choices: [u8?]) {
     is_enter = event is :key(:enter, _)
     expect (@app.attempt.history != waiting) == (is_enter and was_asking)
     expect @is_asking() == (is_enter and would_replace and not was_asking)
-    if not @app.is_drive_waiting { return }
+    if not @app.is_drive_waiting() { return }
   }
 }
 

@@ -195,7 +195,7 @@ test "no key but Enter changes my attempt while I watch, and none changes the be
   game.back(3, 5)
   game.press("mb")
   for choice in choices.first_items(30) {
-    (was_watching, mine) = (game.app.watched is not none, copy game.app.attempt)
+    (was_watching, mine) = (game.app.screen is :best_run(_, _), copy game.app.attempt)
     events = game.session.active_events()
     event = events[choice % events.size]
     game.session.send_event(event)

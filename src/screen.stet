@@ -24,12 +24,17 @@ pub table tone_style(tone: Tone) -> Style {
 const fold_mark = "◆"
 
 // The drive that the screen has to show: the best run that's being watched, or else the attempt.
-spec fn subject(app: App) -> Attempt { app.watched else app.attempt }
+spec fn subject(app: App) -> Attempt {
+  if app.screen is :best_run(run, _) { run } else { app.attempt }
+}
 
 // The moment of it that's chosen in the replay, or else the latest.
 spec fn chosen(app: App) -> Snapshot {
   history = subject(app).history
-  history[if app.replay is some(replay) { replay.moment } else { history.size - 1 }]
+  match app.screen {
+    :replay(replay) | :best_run(_, replay) => history[replay.moment]
+    :menu(_) | :wheel => history[history.size - 1]
+  }
 }
 
 // The alarm is raised exactly when the rig has crashed, and it points to what did it.
@@ -41,7 +46,7 @@ spec fn is_true_alarm(remark: Remark, current: Rig, place: Depot) -> Bool {
 pub fn draw(app: App, keys: Str) {
   claim before gauges.draw(_, gauged, dial, _) {
     identical(gauged, chosen(app).rig)
-      and dial == if app.replay is none { app.attempt.wheel } else { chosen(app).wheel }
+      and dial == if app.replay() is none { app.attempt.wheel } else { chosen(app).wheel }
   }
 
   claim before draw_map(_, mapped, said) {
@@ -49,7 +54,7 @@ pub fn draw(app: App, keys: Str) {
   }
 
   shown = app.shown().history[app.moment()]
-  wheel = if app.replay is none { app.attempt.wheel } else { shown.wheel }
+  wheel = if app.replay() is none { app.attempt.wheel } else { shown.wheel }
   call = app.call()
   wanted: Notch? = if call is some(:roll(_, notch)) { notch } else { none }
   remark = if call is some(heard) {
@@ -59,7 +64,11 @@ pub fn draw(app: App, keys: Str) {
   }
 
   ui.canvas(height: :fixed(1), (edit frame) => {
-    if app.replay is none { draw_heading(edit frame, app) } else { draw_timeline(edit frame, app) }
+    if app.replay() is none {
+      draw_heading(edit frame, app)
+    } else {
+      draw_timeline(edit frame, app)
+    }
   })
 
   ui.canvas((edit frame) => draw_map(edit frame, app, remark))
@@ -88,13 +97,18 @@ fn current_remark(app: App) -> Remark {
       return Remark { text, tone: :warning }
     }
 
-    label = if app.watched is none { "" } else { "Your best run at {attempt.depot.name}. " }
+    label = if app.screen is not :best_run(_, _) {
+      ""
+    } else {
+      "Your best run at {attempt.depot.name}. "
+    }
+
     return remarks.about(:driving, attempt.history[app.moment()].rig, attempt.depot, false)
       else Remark { text: "{label}Wind to any moment, and take over from there.", tone: :plain }
   }
 
   if attempt.status() is :parked {
-    is_unsaved = app.watched is none and app.verdict?.is_saved == false
+    is_unsaved = app.screen is not :best_run(_, _) and app.verdict?.is_saved == false
     return Remark {
       text: praise(attempt) + if is_unsaved { "  Not saved." } else { "" },
       tone: :good,
@@ -144,10 +158,10 @@ fn draw_heading(edit frame: Frame, app: App) {
 // The whole attempt as a bar, colored by the most bent hitch at each moment.
 fn draw_timeline(edit frame: Frame, app: App) {
   last = app.shown().now()
-  label = if app.watched is none { "REPLAY" } else { "BEST RUN" }
+  label = if app.screen is not :best_run(_, _) { "REPLAY" } else { "BEST RUN" }
   title = " {label} {meters(app.moment()).pad_start(meters(last).size)} of {meters(last)} "
   frame.put(0, 0, title, Style { bold: true, reverse: true })
-  (tracks, color): (Text, Color) = match app.replay?.only_unit {
+  (tracks, color): (Text, Color) = match app.replay()?.only_unit {
     none => ("All tracks", :usual)
     some(unit) => (remarks.unit_name(unit), unit_paint(unit).rgb.color())
   }
@@ -177,7 +191,7 @@ fn draw_timeline(edit frame: Frame, app: App) {
 // place that the remark is about.
 fn camera_for(app: App, frame: Frame, remark: Remark) -> Camera {
   place = app.shown().depot
-  if not app.is_zoomed { return scene.overview(place, frame.columns, frame.rows) }
+  if not app.display.is_zoomed { return scene.overview(place, frame.columns, frame.rows) }
   if remark.tone is :bad and remark.spot is some(spot) {
     return scene.close_up(place, frame.columns, frame.rows, spot)
   }
@@ -202,7 +216,12 @@ fn draw_map(edit frame: Frame, app: App, remark: Remark) {
   claim before scene.paint_depot(_, place) { identical(place, subject(app).depot) }
 
   // That rig's hitches are labeled exactly when the angles are on.
-  claim if app.shows_angles { scene.label_hitches called } else { Picture.note never called }
+  claim if app.display.shows_angles {
+    scene.label_hitches called
+  } else {
+    Picture.note never called
+  }
+
   claim before scene.label_hitches(_, labeled) {
     identical(labeled, chosen(app).rig) and scene.paint_rig called and Picture.draw never called
   }
@@ -218,20 +237,20 @@ fn draw_map(edit frame: Frame, app: App, remark: Remark) {
 
   attempt = app.shown()
   camera = camera_for(app, frame, remark)
-  var picture = Picture.new(camera, app.has_colors)
+  var picture = Picture.new(camera, app.display.has_colors)
   scene.paint_depot(edit picture, attempt.depot)
-  bright_until = if app.replay is none { 0 } else { app.moment() }
-  scene.paint_tracks(edit picture, attempt.history, bright_until, app.replay?.only_unit)
+  bright_until = if app.replay() is none { 0 } else { app.moment() }
+  scene.paint_tracks(edit picture, attempt.history, bright_until, app.replay()?.only_unit)
 
   // The route's dots would wipe out the tracks that a replay is there to show.
-  if app.replay is none and app.spotter is some(spotter) {
+  if app.replay() is none and app.spotter is some(spotter) {
     scene.paint_route(edit picture, spotter.route)
   }
 
   current = attempt.history[app.moment()].rig
   scene.paint_rig(edit picture, current)
   fold = app.origin().map(origin => attempt.history[origin.moment].rig.hitch(origin.trailer))
-  if app.shows_angles {
+  if app.display.shows_angles {
     if fold is some(spot) { picture.reserve(spot) }
     if remark.spot is some(spot) { picture.reserve(spot) }
     scene.label_hitches(edit picture, current)

@@ -464,12 +464,12 @@ test "a warning of a close call stays when you stop for it, halfway into the bay
 // Expects the map to be true without colors, in the overview and the close-up, and in the replay
 // with its tracks and the angles.
 fn Game.expect_dotted_bay(edit self) {
-  @app.has_colors = false
+  @app.display.has_colors = false
   (place, current) = (copy @app.attempt.depot, copy @app.attempt.rig())
   for keys in ["", "z", "rg", "z"] {
     @press(keys)
     screen = @frame()
-    camera = if @app.is_zoomed {
+    camera = if @app.display.is_zoomed {
       remark = current_remark(@app)
       camera_for(@app, Frame.new((screen.columns, screen.rows - 5)), remark)
     } else {

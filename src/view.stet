@@ -17,7 +17,7 @@ pub fn show(edit app: App, save_run: fn(edit BestRuns, Attempt) -> Verdict) {
   claim if (old app).moment() <= (old app).shown().now() { app.moment() <= app.shown().now() }
 
   // Watching changes nothing that happened.
-  claim if old app.replay is not none {
+  claim if (old app).replay() is not none {
     identical(app.attempt.history, old app.attempt.history) or App.take_over called
   }
 
@@ -26,20 +26,16 @@ pub fn show(edit app: App, save_run: fn(edit BestRuns, Attempt) -> Verdict) {
   if keys.command(app) is some(command) { carry_out(edit app, command) }
   app.log_run(save_run)
 
-  if app.menu is some(selected) and app.watched is none {
-    menu.draw(app, selected)
-  } else {
-    screen.draw(app, keys.hints(app))
-  }
+  if app.screen is :menu(list) { menu.draw(app, list) } else { screen.draw(app, keys.hints(app)) }
 }
 
 // Plays the replay or rolls the rig, whichever is on the screen and under way.
 fn keep_time(edit app: App) {
-  if app.replay is some(replay) {
+  if app.replay() is some(replay) {
     if replay.is_playing and ui.every("play", replay_step_time) {
       app.edit_replay((edit playing, drive) => playing.advance(drive.history))
     }
-  } else if app.menu is none and app.attempt.status() is :driving {
+  } else if app.screen is :wheel and app.attempt.status() is :driving {
     if app.attempt.gear is some(gear) and ui.every("roll", 1s / steps_per_second(gear)) {
       app.roll()
     }
@@ -54,9 +50,9 @@ fn carry_out(edit app: App, command: Command) {
     :select(job) => app.select(job)
     :start(job) => app.start(job)
     :watch(job) => app.watch(job)
-    :close_menu => app.close_menu()
-    :toggle_zoom => app.is_zoomed = not app.is_zoomed
-    :toggle_angles => app.shows_angles = not app.shows_angles
+    :close_menu => app.return_to_wheel()
+    :toggle_zoom => app.display.is_zoomed = not app.display.is_zoomed
+    :toggle_angles => app.display.shows_angles = not app.display.shows_angles
     :steer(notches) => app.attempt.steer(notches)
     :shift(gear) => app.attempt.shift(gear)
     :stop => app.stop()

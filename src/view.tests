@@ -101,7 +101,7 @@ test "the menu starts any depot, and going back from it keeps the attempt" {
   game.wait(3)
   game.press("m{up}")
   game.wait(3)
-  expect game.shows("The Last Job") and game.app.menu == 0
+  expect game.shows("The Last Job") and game.shows("> 1. Roadhouse")
   game.press("\x1b")
   expect game.shows("0.3 m") and game.shows("STOPPED")
   game.press("m{down.repeat(9)}\r")
@@ -191,7 +191,7 @@ test "the whole day can be played with the keys" {
     game.press("\r")
   }
 
-  expect game.app.menu == 6
+  expect game.app.screen is :menu(list) and list.selected == 6
 }
 
 // Backs into the first depot the way that its rig came out.
