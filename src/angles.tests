@@ -5,9 +5,10 @@ import ./depot
 import ./depots
 import ./fixtures { drive }
 import ./geometry { Point }
+import ./keyboard { Player, down, home, left, right }
 import ./paint { Paint, unit_paint }
 import ./picture { Camera }
-import ./player { Game, down, left, right }
+import ./player { Game }
 import ./rig { Gear, Notch }
 import ./scene
 import ./sight { Label }
@@ -70,7 +71,7 @@ test "a label moves with the rig, and in the replay is that of the moment on the
   game.back(-4, 60)
   game.expect_labels(["24°L"], :above)
   expect game.offset(1).x < -2.0
-  game.press("r\x1b[H")
+  game.press("r{home}")
   expect sight.labels(game.map()) == [at_start]
 }
 
@@ -105,7 +106,7 @@ test "the angles stay on through a restart, a takeover, G in the menu and anothe
   game.press("gn")
   expect game.readings() == ["3°R"]
   game.back(4, 20)
-  game.press("r\x1b[H\r")
+  game.press("r{home}\r")
   expect game.shows("STOPPED") and game.readings() == ["3°R"]
 
   game.press("m")
@@ -253,7 +254,7 @@ test "a label steps aside for the mark of where a jackknife began" {
   for wheel in [3, -3, 0] { drive(edit game.app.attempt, :forward, wheel, 85) }
   drive(edit game.app.attempt, :backward, -8, 200)
   expect game.shows("JACKKNIFE")
-  game.press("r\x1b[H")
+  game.press("r{home}")
   for _ in 0..=10 {
     game.expect_harmless_labels()
     game.press(right)

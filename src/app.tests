@@ -2,7 +2,8 @@
 // screen with the model after each. The model shares only the judge and the rig's motion.
 import ./fixtures
 import ./judge
-import ./player { Game, down, left, right, up }
+import ./keyboard { down, keys_to_turn, up }
+import ./player { Game }
 import ./rig { Gear, Notch, Rig, meters }
 import ./sight
 
@@ -69,7 +70,7 @@ fn Model.act(edit self, edit game: Game, action: Action) {
 
   match action {
     :steer(notches) => {
-      game.press((if notches > 0 { left } else { right }).repeat(notches.abs()))
+      game.press(keys_to_turn(notches))
       if @is_at_the_wheel() { @wheel = (@wheel + notches).clamp(-8, 8) }
     }
     :roll(gear, steps) => {

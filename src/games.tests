@@ -7,9 +7,9 @@ import server/scenarios {
 import ./attempt { Attempt }
 import ./best_runs { BestRuns }
 import ./fixtures { parked }
+import ./keyboard { Player, down, end, first_21, home, keys_to_roll, up }
 import ./logbook { Logbook }
 import ./main
-import ./player { down, first_21, keys_to_back, up }
 import ./sight
 import ./terminal_player { OpenGame }
 
@@ -28,7 +28,7 @@ const logbook_at_home = "home/.road-train-logbook"
 
 test "a best run is saved the moment that it parks, in the home folder" with scenarios {
   on_machine(() => {
-    first = OpenGame()
+    var first = OpenGame()
     first.press("\r")
     first.park_at_roadhouse(11)
     expect first.shows("New best") and not first.shows("Not saved")
@@ -51,7 +51,7 @@ test "a logbook that can't be used is named, and never written to" with scenario
 
   on_machine(() => {
     write_file("home/book", contents)
-    game = OpenGame("--logbook home/book")
+    var game = OpenGame("--logbook home/book")
     expect game.shows("The logbook can't be used") and game.shows("home/book: {reason}")
     expect game.runs() == [] and game.shows("Space      stop")
     game.press("\r")
@@ -83,7 +83,7 @@ fn best_of(run: Attempt) -> BestRuns {
 
 test "two games share a logbook" with scenarios {
   on_machine(() => {
-    (first, second) = (OpenGame(), OpenGame())
+    var first = OpenGame(), second = OpenGame()
     first.press("\r")
     first.park_at_roadhouse(9)
     second.press("\r")
@@ -91,7 +91,7 @@ test "two games share a logbook" with scenarios {
     expect second.shows("Best ★★★, 0 shunts, 30.0 m") and not second.shows("New best")
 
     second.press("\r")
-    for (wheel, steps) in [(0, 200), (-5, 130)] { second.back(wheel, steps) }
+    second.back_along([(0, 200), (-5, 130)])
     second.finish_with(6)
     first.quit()
     second.quit()
@@ -113,13 +113,13 @@ test "with no home folder the game still plays" with scenarios {
 
 test "a run that had no folder to go in still counts, and is saved at the quit" with scenarios {
   on_machine(() => {
-    game = OpenGame("--logbook later/book")
+    var game = OpenGame("--logbook later/book")
     game.press("\r")
     game.park_at_roadhouse(9)
     expect game.shows("Not saved") and game.shows("New best")
     game.press("m")
     expect game.runs() == ["Roadhouse ★★★ 0 shunts, 30.0 m"]
-    game.press("b\x1b[F")
+    game.press("b{end}")
     expect game.shows("BEST RUN 30.0 m of 30.0 m") and not game.shows("Not saved")
     expect not main_host().run_function(() => io.exists("later"))
 
@@ -139,19 +139,19 @@ fn runs_in_next_game(arguments: Str = "") -> List<Text> {
 
 test "a drive waits for the next game, without its spotter or the spotter's star" with scenarios {
   on_machine(() => {
-    first = OpenGame()
+    var first = OpenGame()
     expect not first.shows("waiting")
     first.press("\rh")
-    first.drive_first_21()
+    first.back_along(first_21)
     first.quit()
 
-    second = OpenGame()
+    var second = OpenGame()
     expect second.shows("> 1. Roadhouse") and second.shows("A drive is waiting at Roadhouse")
     second.press("\x1b")
     wait(1s)
     expect second.shows("21.0 m   0 shunts     STOPPED") and second.shows("Wheel 20°L")
     expect not second.shows("Spotter:")
-    second.press("r\x1b[H")
+    second.press("r{home}")
     expect second.shows("REPLAY  0.0 m of 21.0 m")
     second.press("rm")
     expect not second.shows("waiting")
@@ -171,10 +171,10 @@ fn OpenGame.map(self) -> Text { @screen().lines()[1..20].join("\n") }
 
 test "the angles are off in the next game, and leave no trace in the logbook" with scenarios {
   on_machine(() => {
-    first = OpenGame()
+    var first = OpenGame()
     first.press("\rgnmg{down}\r")
     expect first.map().contains("2°R")
-    first.back(0, 10)
+    first.back_and_stop(0, 10)
     first.quit()
     saved_with_angles = read_file(logbook_at_home)
 
@@ -190,10 +190,10 @@ test "the angles are off in the next game, and leave no trace in the logbook" wi
 test "the labels can be read on a terminal with no colors" with scenarios {
   run_as_written()
   scenarios.run(main.main, autostart: false, settings: ["NO_COLOR=1"], () => {
-    game = OpenGame()
+    var game = OpenGame()
     game.press("{down.repeat(5)}\rg")
     expect game.map().count(" 0° ") == 1 and game.map().count(" 1°R ") == 2
-    game.back(2, 50)
+    game.back_and_stop(2, 50)
     expect [" 23°R ", " 12°L ", " 9°R "].all(label => game.map().contains(label))
     expect ["38;", "96m"].all(color => not game.process.terminal_output().contains(color))
     game.quit()
@@ -234,9 +234,9 @@ test "with no colors a parked rig stands out from the bay on both sides" with sc
 
 // Backs 1 m at Two Up, and then turns the wheel.
 fn game_at_two_up() -> OpenGame {
-  game = OpenGame()
+  var game = OpenGame()
   game.press("{down.repeat(3)}\r")
-  game.back(0, 10)
+  game.back_and_stop(0, 10)
   game.press("dd")
   game
 }
@@ -250,7 +250,7 @@ fn expect_waiting_at_two_up() {
 }
 
 test "every way of quitting keeps the drive" with scenarios {
-  way = each("q", "mq", "r\x1b[Hq", "\x03", "hangup", "terminate", "end of input")
+  way = each("q", "mq", "r{home}q", "\x03", "hangup", "terminate", "end of input")
   on_machine(() => {
     game = game_at_two_up()
     match way {
@@ -268,7 +268,7 @@ test "every way of quitting keeps the drive" with scenarios {
 test "a waiting drive outlasts a park, a kill and a game that only watches" with scenarios {
   on_machine(() => {
     game_at_two_up().quit()
-    killed = OpenGame()
+    var killed = OpenGame()
     killed.press("www\r\r")
     killed.park_at_roadhouse(9)
     killed.kill()
@@ -285,9 +285,9 @@ test "each quit replaces the waiting drive, or clears it at 0.0 m" with scenario
   steps = each(0, 1)
   on_machine(() => {
     game_at_two_up().quit()
-    second = OpenGame()
+    var second = OpenGame()
     second.press("s\r\r")
-    second.back(0, steps)
+    second.back_and_stop(0, steps)
     second.quit()
 
     third = OpenGame()
@@ -298,22 +298,22 @@ test "each quit replaces the waiting drive, or clears it at 0.0 m" with scenario
 
 test "a crashed drive waits too, and can be taken over" with scenarios {
   on_machine(() => {
-    first = OpenGame()
+    var first = OpenGame()
     first.press("\r")
-    first.back(8, 50)
+    first.back_and_stop(8, 50)
     crash = first.screen()
     first.quit()
 
-    second = OpenGame()
+    var second = OpenGame()
     second.press("\x1b")
     expect second.screen() == crash and second.shows("JACKKNIFE")
-    second.press("r\x1b[H\r")
-    second.back(0, 5)
+    second.press("r{home}\r")
+    second.back_and_stop(0, 5)
     second.quit()
 
-    third = OpenGame()
+    var third = OpenGame()
     third.press("\x1b")
-    for (wheel, steps) in [(0, 85), (-4, 60), (4, 60)] { third.back(wheel, steps) }
+    third.back_along([(0, 85), (-4, 60), (4, 60)])
     third.finish_with(9)
     expect third.shows("PARKED! ★★☆")
     third.quit()
@@ -322,10 +322,10 @@ test "a crashed drive waits too, and can be taken over" with scenarios {
 
 test "a rig that's still rolling in the bay waits until Esc parks it" with scenarios {
   on_machine(() => {
-    first = OpenGame()
+    var first = OpenGame()
     first.press("\r")
-    first.drive_first_21()
-    first.press(keys_to_back(0))
+    first.back_along(first_21)
+    first.press(keys_to_roll(:backward, 0))
     wait(10s)
     first.quit()
     OpenGame().quit()
@@ -350,9 +350,9 @@ fn waiting_in_next_game() -> Text? {
 }
 
 fn leave_the_15_m_drive() {
-  game = OpenGame()
+  var game = OpenGame()
   game.press("\r")
-  for (wheel, steps) in first_21[..2] { game.back(wheel, steps) }
+  game.back_along(first_21[..2])
   game.quit()
 }
 
@@ -361,12 +361,12 @@ test "another game's drive outlasts my quit, unless I've driven too" with scenar
     each(("", 0, "Roadhouse 1.0 m"), ("s\r", 0, "Roadhouse 1.0 m"), ("s\r", 20, "Wool Shed 2.0 m"))
 
   on_machine(() => {
-    (first, second) = (OpenGame(), OpenGame())
+    var first = OpenGame(), second = OpenGame()
     first.press("\r")
-    first.back(0, 10)
+    first.back_and_stop(0, 10)
     first.quit()
     second.press(keys)
-    if steps > 0 { second.back(0, steps) }
+    if steps > 0 { second.back_and_stop(0, steps) }
     second.quit()
     expect waiting_in_next_game() == "{waiting} 0 shunts STOPPED"
   })
@@ -375,14 +375,15 @@ test "another game's drive outlasts my quit, unless I've driven too" with scenar
 test "a game that only turned the wheel undoes no driving, and wins back no star" with scenarios {
   on_machine(() => {
     leave_the_15_m_drive()
-    (first, second) = (OpenGame(), OpenGame())
+    var first = OpenGame()
+    second = OpenGame()
     first.press("\x1bh")
-    first.back(4, 60)
+    first.back_and_stop(4, 60)
     first.quit()
     second.press("\x1ba")
     second.quit()
 
-    third = OpenGame()
+    var third = OpenGame()
     third.press("\x1b")
     expect third.shows("Roadhouse") and third.shows(" 21.0 m ")
     third.finish_with(10)
@@ -396,12 +397,12 @@ test "a best run that I've taken over replaces another game's drive only once it
   (steps, waiting) = each((0, "Two Up 1.0 m"), (5, "Roadhouse 2.5 m"))
   on_machine(() => {
     write_file(logbook_at_home, Logbook { best: best_of(parked(0)) }.encode())
-    game = OpenGame()
+    var game = OpenGame()
     game_at_two_up().quit()
     game.press("\r")
-    game.back(0, 10)
+    game.back_and_stop(0, 10)
     game.press("mbdd\r")
-    if steps > 0 { game.back(0, steps) }
+    if steps > 0 { game.back_and_stop(0, steps) }
     game.quit()
     expect waiting_in_next_game() == "{waiting} 0 shunts STOPPED"
   })
@@ -410,9 +411,10 @@ test "a best run that I've taken over replaces another game's drive only once it
 test "a drive that another game has parked doesn't come back" with scenarios {
   on_machine(() => {
     leave_the_15_m_drive()
-    (first, second) = (OpenGame(), OpenGame())
+    var first = OpenGame()
+    second = OpenGame()
     first.press("\x1b")
-    first.back(4, 60)
+    first.back_and_stop(4, 60)
     first.finish_with(10)
     first.quit()
     second.quit()

@@ -5,17 +5,13 @@ import ./app { App }
 import ./attempt { Attempt }
 import ./depot { Depot }
 import ./gauges
+import ./keyboard { Player, down, keys_to_roll }
 import ./logbook { Logbook, Verdict }
 import ./picture { Camera }
 import ./rig { Notch, Rig }
 import ./scene
 import ./sight { Cell }
 import ./view
-
-pub const left = "\x1b[D"
-pub const right = "\x1b[C"
-pub const up = "\x1b[A"
-pub const down = "\x1b[B"
 
 pub data Game { app: App, session: ui.Session }
 
@@ -77,35 +73,18 @@ pub fn Game.wait(edit self, beats: Int) {
   }
 }
 
-// Returns the keys that put the wheel at this notch, and start backing.
-pub fn keys_to_back(wheel: Notch) -> Text {
-  "c" + (if wheel > 0 { left } else { right }).repeat(wheel.abs()) + down
-}
-
 // Backs for some steps, and leaves the rig rolling. Only the last step is drawn, to save time.
 pub fn Game.back(edit self, wheel: Notch, steps: Int) {
-  @press(keys_to_back(wheel))
+  @press(keys_to_roll(:backward, wheel))
   for _ in 1..steps { @app.attempt.roll() }
   @wait(1)
 }
 
-// These are the wheel and the steps of the first 21 m at Roadhouse, which line the rig up with the
-// bay.
-pub const first_21: [(Notch, Int)] = [(0, 90), (-4, 60), (4, 60)]
-
-pub fn Game.drive_first_21(edit self) {
-  for (wheel, steps) in first_21 { @back(wheel, steps) }
-}
-
-// Backs straight for some meters, and stops.
-pub fn Game.finish_with(edit self, meters: Int) {
-  @back(0, meters * 10)
-  @press(" ")
-}
-
-pub fn Game.park_at_roadhouse(edit self, last_meters: Int) {
-  @drive_first_21()
-  @finish_with(last_meters)
+pub Game is Player {
+  fn back_and_stop(edit self, wheel: Notch, steps: Int) {
+    @back(wheel, steps)
+    @press(" ")
+  }
 }
 
 // The map has the heading above it, and the gauges, the remark and the keys below.

@@ -4,8 +4,9 @@ import ./attempt { Attempt }
 import ./best_runs { BestRuns }
 import ./depots
 import ./fixtures
+import ./keyboard { end, up }
 import ./logbook { Logbook }
-import ./player { Game, up }
+import ./player { Game }
 
 // A drive of 2 m is waiting at The Last Job, whose name is the longest. Long Paddock is selected,
 // and has a best run.
@@ -87,7 +88,7 @@ test "a best run that's playing pauses for the question, which a key that does n
 
 test "the end of a best run can't be taken over, so Enter doesn't ask there" {
   var game = game_with_a_waiting_drive()
-  game.press("b\x1b[F\r")
+  game.press("b{end}\r")
   expect game.shows("PARKED!") and not game.shows("Enter again")
 }
 

@@ -1,7 +1,8 @@
 // These tests play by the keys, in one game, and look at what it says of the best runs.
 import ./depots
 import ./fixtures { after, drive }
-import ./player { Game, down, right, up }
+import ./keyboard { Player, down, end, first_21, right, up }
+import ./player { Game }
 
 test "the first park is a new best, and the menu shows it for that depot alone" {
   var game = Game.new()
@@ -41,7 +42,7 @@ test "a shunt or a lost star outweighs a shorter drive, and a tie isn't a new be
 
 test "a park is judged once, however the rig was stopped" {
   var game = Game.new()
-  game.drive_first_21()
+  game.back_along(first_21)
   game.back(0, 100)
   game.press(each(" ", "mm", "rr", "r\r"))
   expect game.shows("New best")
@@ -58,7 +59,7 @@ test "taking over in the bay is another park" {
 
 test "a park counts even if the next key comes at once" {
   var game = Game.new()
-  game.drive_first_21()
+  game.back_along(first_21)
   game.back(0, 100)
   game.press(each(" nm", "m\x1bnm"))
   expect game.line_with("Roadhouse").ends_with("0 shunts, 31.0 m")
@@ -120,7 +121,7 @@ test "B plays the best run in its own yard, and leaves my attempt as it was" {
   game.wait(4)
   expect game.line_with("BEST RUN 15.4 m").contains("Trailer 1")
 
-  game.press("\x1b[F\r")
+  game.press("{end}\r")
   expect game.shows("BEST RUN 31.0 m") and game.shows("PARKED! ★★★") and not game.shows("Enter")
 
   game.press(each("\x1b", "r"))
@@ -132,12 +133,12 @@ test "B plays the best run in its own yard, and leaves my attempt as it was" {
 
 test "my own crash and my spotter stay out of a best run's replay" {
   var game = game_with_a_best_run()
-  game.press("{up}b\x1b[F")
+  game.press("{up}b{end}")
   clean = game.frame().text()
   game.press("\x1b{down.repeat(3)}\rh")
   game.back(8, 100)
   expect game.shows("JACKKNIFE")
-  game.press("m{up.repeat(3)}b\x1b[F")
+  game.press("m{up.repeat(3)}b{end}")
   expect game.frame().text() == clean
 }
 
@@ -159,7 +160,7 @@ test "practice costs the spotter's star too if the run had one, even after the c
   var game = Game.new()
   called_early = each(true, false)
   if called_early { game.press("h") }
-  game.drive_first_21()
+  game.back_along(first_21)
   game.back(0, 10)
   if not called_early { game.press("h") }
   game.finish_with(8)
@@ -182,7 +183,7 @@ test "practice from a moment in the bay parks at once, and can beat a run that w
   game.back(0, 1)
   game.press("r{down}\r")
   game.park_at_roadhouse(10)
-  game.press("mb\x1b[F{down}\r")
+  game.press("mb{end}{down}\r")
   expect game.shows("PARKED! ★★☆") and game.shows("New best") and game.shows("30.9 m")
 }
 

@@ -4,8 +4,9 @@ import ./depot { Depot }
 import ./depots
 import ./fixtures { after, crash_holding, drive, yard }
 import ./geometry { Corner }
+import ./keyboard { down, home, keys_to_roll, left, right, up }
 import ./paint { Paint }
-import ./player { Game, down, left, right, up }
+import ./player { Game }
 import ./rig { Gear, Rig }
 import ./sight { misdrawn }
 
@@ -169,8 +170,7 @@ const bad_drive: [Stretch] = [
 fn Game.drive_badly(edit self) -> List<(Rig, Notch)> {
   var moments: List<(Rig, Notch)> = [(depots.all[6].start(), 0)]
   for Stretch { gear, wheel, steps } in bad_drive {
-    turns = (if wheel > 0 { left } else { right }).repeat(wheel.abs())
-    @press("c" + turns + if gear is :forward { up } else { down })
+    @press(keys_to_roll(gear, wheel))
     @wait(steps)
     for _ in 0..steps {
       moments.push((moments[moments.size - 1].0.rolled(gear, wheel), wheel))
@@ -183,7 +183,7 @@ fn Game.drive_badly(edit self) -> List<(Rig, Notch)> {
 
 // Opens the replay, and winds forward from its start.
 fn Game.replay_at(edit self, moment: Size) {
-  @press("r\x1b[H" + right.repeat(moment / 10) + up.repeat(moment % 10))
+  @press("r{home}" + right.repeat(moment / 10) + up.repeat(moment % 10))
 }
 
 test "the replay shows the rig and the gauges as they were at the chosen moment" {
@@ -234,7 +234,7 @@ test "the replay warns of a close call just where the drive did" {
   game.replay_at(30)
   expect warning.contains("0.78 m") and game.shows(warning)
   expect sight.find_all(game.map(), '!') == marks
-  game.press("\x1b[H")
+  game.press(home)
   expect game.shows("Wind to any moment") and sight.find_all(game.map(), '!') == []
 }
 
@@ -360,7 +360,7 @@ test "the third trailer's tracks show on a terminal with 16 colors" {
   var game = Game.at_job(6)
   game.press(down)
   game.wait(60)
-  game.press("rttt\x1b[H")
+  game.press("rttt{home}")
   tracks = game.map().flat_map(row => row).filter(cell => {
     cell.char is '⠁'..='⣿' and cell.style.background == Paint.dirt.rgb.color()
   })

@@ -61,7 +61,7 @@ fn Seat.make(edit self, move: Move) {
   if replace(edit @is_in_menu, false) { @game.press("\x1b") }
   match move {
     :roll if not @has_parked() => {
-      @game.back(0, 1)
+      @game.back_and_stop(0, 1)
       (@mine.steps, @mine.wheel, @has_rolled) = (@mine.steps + 1, 0, true)
     }
     :steer if not @has_parked() => {

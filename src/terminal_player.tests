@@ -1,7 +1,7 @@
 // Plays the real main by its keys, on a terminal of 80 by 24 in a simulated machine.
 import extra/tui
 import server/scenarios { HostProcess, becomes_true, start_command, wait }
-import ./player { first_21, keys_to_back }
+import ./keyboard { Player, keys_to_roll }
 import ./rig { Notch }
 
 pub data OpenGame { process: HostProcess }
@@ -37,22 +37,12 @@ pub fn OpenGame.press(self, keys: Str) {
   wait(70ms)
 }
 
-// Backs for some steps, and stops.
-pub fn OpenGame.back(self, wheel: Notch, steps: Int) {
-  @process.type_text(keys_to_back(wheel))
-  wait(100ms * steps + 50ms)
-  @press(" ")
-}
-
-pub fn OpenGame.drive_first_21(self) {
-  for (wheel, steps) in first_21 { @back(wheel, steps) }
-}
-
-pub fn OpenGame.finish_with(self, meters: Int) { @back(0, meters * 10) }
-
-pub fn OpenGame.park_at_roadhouse(self, last_meters: Int) {
-  @drive_first_21()
-  @finish_with(last_meters)
+pub OpenGame is Player {
+  fn back_and_stop(edit self, wheel: Notch, steps: Int) {
+    @process.type_text(keys_to_roll(:backward, wheel))
+    wait(100ms * steps + 50ms)
+    @press(" ")
+  }
 }
 
 pub fn OpenGame.quit(self) {

@@ -1,8 +1,9 @@
 import ./depot
 import ./depots
 import ./fixtures
+import ./keyboard { Player, down, end, home, keys_to_roll, left, right, up }
 import ./paint { unit_paint }
-import ./player { Game, down, left, right, up }
+import ./player { Game }
 import ./scene
 import ./sight
 
@@ -75,10 +76,10 @@ test "the replay winds, inches and plays, and leaves the attempt as it was" {
   before = game.frame().text()
   game.press("r{left}{left}{down}{down}{up}{right}")
   expect game.shows("REPLAY 2.8 m")
-  game.press("\x1b[H{left} ")
+  game.press("{home}{left} ")
   game.wait(7)
   expect game.shows("REPLAY 0.7 m")
-  game.press("\x1b[F{right}")
+  game.press("{end}{right}")
   expect game.shows("REPLAY 3.9 m") and game.shows("JACKKNIFE")
   game.press("\x1b")
   expect game.frame().text() == before
@@ -197,7 +198,7 @@ test "the whole day can be played with the keys" {
 // Backs into the first depot the way that its rig came out.
 fn Game.park_unaided(edit self) {
   for leg in reverse depots.all[0].way_out {
-    @press("c" + (if leg.wheel > 0 { left } else { right }).repeat(leg.wheel.abs()) + down)
+    @press(keys_to_roll(:backward, leg.wheel))
     @wait(leg.meters * 10)
   }
 
@@ -271,7 +272,7 @@ test "an hour of driving in circles can be replayed from its start" {
   fixtures.drive(edit game.app.attempt, :forward, 3, 89_880)
   expect game.app.attempt.status() is :driving
   expect game.app.attempt.rig().axles.all(axle => axle.facing.length().is_near(1.0, 1e-9))
-  game.press("r\x1b[H")
+  game.press("r{home}")
   expect game.shows("0.0 m of 9000.0 m")
 }
 
@@ -374,7 +375,7 @@ test "the spotter stays through a takeover but not a restart, and the praise nam
     game.press("r{left}\r")
     expect game.shows(" 1.0 m ")
     expect game.shows("Spotter: ↓ Come on back, and hold the wheel there.") == has_spotter
-    for (wheel, steps) in [(0, 80), (-4, 60), (4, 60)] { game.back(wheel, steps) }
+    game.back_along([(0, 80), (-4, 60), (4, 60)])
     game.finish_with(10)
     expect game.shows("New best!")
     expect game.line_with("PARKED!")

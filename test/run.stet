@@ -9,6 +9,8 @@ import settings
 import tasks
 import extra/tui
 
+const home = "\x1b[H"
+
 // Plays the program's output on `screen`, which is a terminal emulator, until that shows `text`.
 fn wait_for(terminal: net.Conn, edit screen: tui.Pane, text: Str) {
   while not screen.frame(0).text().contains(text) {
@@ -61,10 +63,10 @@ fn main() {
   write_long_drive()
   play([("", "waiting at The Last Job"), ("\r", "Enter again")])
   play([("", "waiting at The Last Job"), ("m", "5,143 shunts"), ("aa", "Wheel 10°L")])
-  play([("", "waiting at The Last Job"), ("m", "Wheel 10°L"), ("r\x1b[H", " 0.0 m of 5143.0 m")])
+  play([("", "waiting at The Last Job"), ("m", "Wheel 10°L"), ("r{home}", " 0.0 m of 5143.0 m")])
   play([
     ("", "waiting at The Last Job"),
     ("mgaa", "Wheel 20°L"),
-    ("zr\x1b[H", " 0.0 m of 5143.0 m"),
+    ("zr{home}", " 0.0 m of 5143.0 m"),
   ])
 }
