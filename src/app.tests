@@ -121,10 +121,10 @@ fn play(job: Job, has_head_start: Bool, actions: [Action]) -> Model {
   var game = Game.at_job(job, 64, 14)
   var model = Model { job, moments: [(depots.all[job].start(), 0)] }
   if has_head_start {
-    for index, leg in reverse depots.all[job].way_out {
-      steps = leg.meters * 10 - if index == 0 { 20 } else { 0 }
-      fixtures.drive(edit game.app.attempt, :backward, leg.wheel, steps)
-      model.wheel = leg.wheel
+    place = depots.all[job]
+    for (wheel, steps) in fixtures.way_in(place, place.route().size - 1 - 20) {
+      fixtures.drive(edit game.app.attempt, :backward, wheel, steps)
+      model.wheel = wheel
       model.roll(:backward, steps)
     }
   }

@@ -3,13 +3,9 @@ import ./fixtures
 import ./judge
 
 test "every depot is parked by backing along its way out" {
-  depot = all[each(0..all.size)]
-  var attempt = Attempt.new(depot)
+  var attempt = Attempt.new(all[each(0..all.size)])
   expect attempt.status() is :driving
-  for leg in reverse depot.way_out {
-    fixtures.drive(edit attempt, :backward, leg.wheel, leg.meters * 10)
-  }
-
+  fixtures.back_in(edit attempt)
   attempt.shift(none)
   expect attempt.status() is :parked
 }

@@ -1,8 +1,9 @@
-// A plain yard, and ways to put a rig in it, for the other tests.
+// A plain yard, ways to put a rig in it, and logbooks, for the other tests.
 import ./attempt { Attempt }
 import ./depot { Depot, Leg, Obstacle }
 import ./depots
 import ./geometry { Pose, direction, point }
+import ./logbook { Logbook }
 import ./rig { Gear, Notch, Rig, TrailerCount }
 
 pub fn pose(x: F64, y: F64, degrees: F64 = 0.0) -> Pose {
@@ -50,13 +51,23 @@ pub fn crash_holding(degrees: F64, steps: Int, side: Notch = 1) -> Attempt {
   attempt
 }
 
-// Backs along the depot's way out for some steps, or to the middle of the bay if that's nearer.
-pub fn back_in(edit attempt: Attempt, steps: Int) {
-  var remaining = steps
-  for leg in reverse copy attempt.depot.way_out {
-    drive(edit attempt, :backward, leg.wheel, min(remaining, leg.meters * 10))
+// Returns the wheel and the steps of each stretch that backs along a depot's way out, from the
+// start to the middle of the bay. It ends sooner if it has gone `steps` by then.
+pub fn way_in(place: Depot, steps: Int = Int.max_value()) -> List<(Notch, Int)> {
+  var stretches = List<(Notch, Int)>(), remaining = steps
+  for leg in reverse place.way_out {
+    stretches.push((leg.wheel, min(remaining, leg.meters * 10)))
     remaining -= leg.meters * 10
-    if remaining <= 0 { return }
+    if remaining <= 0 { break }
+  }
+
+  stretches
+}
+
+// Drives `way_in`, and leaves the rig in gear.
+pub fn back_in(edit attempt: Attempt, steps: Int = Int.max_value()) {
+  for (wheel, length) in way_in(attempt.depot, steps) {
+    drive(edit attempt, :backward, wheel, length)
   }
 }
 
@@ -67,4 +78,11 @@ pub fn parked(job: Size, beyond: Int = 0) -> Attempt {
   drive(edit attempt, :backward, 0, beyond)
   attempt.shift(none)
   attempt
+}
+
+// Each of the runs has to be the best of its depot so far.
+pub fn logbook_with(runs: [Attempt], take waiting: Attempt? = none) -> Logbook {
+  var book = Logbook { ..Logbook.new(), waiting }
+  for run in runs { expect book.best.enter(run) }
+  book
 }

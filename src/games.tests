@@ -4,25 +4,11 @@ import sim
 import server/scenarios {
   becomes_true, main_host, power_loss, read_file, read_file_bytes, run_command, wait, write_file,
 }
-import ./attempt { Attempt }
-import ./best_runs { BestRuns }
-import ./fixtures { parked }
+import ./fixtures { logbook_with, parked }
 import ./keyboard { Player, down, end, first_21, home, keys_to_roll, up }
-import ./logbook { Logbook }
-import ./main
+import ./logbook
 import ./sight
-import ./terminal_player { OpenGame }
-
-fn on_machine(scene: fn()) {
-  run_as_written()
-  scenarios.run(
-    main.main,
-    autostart: false,
-    settings: ["HOME=home"],
-    files: [("home/notes", "")],
-    scene,
-  )
-}
+import ./terminal_player { OpenGame, on_machine }
 
 const logbook_at_home = "home/.road-train-logbook"
 
@@ -42,7 +28,7 @@ test "a best run is saved the moment that it parks, in the home folder" with sce
 }
 
 test "a logbook that can't be used is named, and never written to" with scenarios {
-  whole = Logbook { best: best_of(parked(0, beyond: 10)) }.encode()
+  whole = logbook_with([parked(0, beyond: 10)]).encode()
   (contents, reason): (List<u8>, Str) = each(
     (copy "hello".bytes, "it isn't a whole logbook"),
     (copy whole[..whole.size / 2], "it isn't a whole logbook"),
@@ -75,12 +61,6 @@ fn logbook_with_only_the_first_21() -> List<u8> {
   ])
 }
 
-fn best_of(run: Attempt) -> BestRuns {
-  var best = BestRuns.new()
-  expect best.enter(run)
-  best
-}
-
 test "two games share a logbook" with scenarios {
   on_machine(() => {
     var first = OpenGame(), second = OpenGame()
@@ -103,8 +83,7 @@ test "two games share a logbook" with scenarios {
 }
 
 test "with no home folder the game still plays" with scenarios {
-  run_as_written()
-  scenarios.run(main.main, autostart: false, () => {
+  on_machine(settings: [], () => {
     game = OpenGame()
     expect game.shows("The logbook can't be used") and game.shows("HOME isn't set")
     game.quit()
@@ -188,8 +167,7 @@ test "the angles are off in the next game, and leave no trace in the logbook" wi
 }
 
 test "the labels can be read on a terminal with no colors" with scenarios {
-  run_as_written()
-  scenarios.run(main.main, autostart: false, settings: ["NO_COLOR=1"], () => {
+  on_machine(settings: ["NO_COLOR=1"], () => {
     var game = OpenGame()
     game.press("{down.repeat(5)}\rg")
     expect game.map().count(" 0° ") == 1 and game.map().count(" 1°R ") == 2
@@ -210,8 +188,7 @@ fn OpenGame.patch(self, left: Size, top: Size, columns: Size, rows: Size) -> Lis
 }
 
 test "with no colors a bay is dotted to its edges, and its mouth is open" with scenarios {
-  run_as_written()
-  scenarios.run(main.main, autostart: false, settings: ["NO_COLOR=1"], () => {
+  on_machine(settings: ["NO_COLOR=1"], () => {
     game = OpenGame()
     game.press("{down.repeat(6)}\r")
     expect game.patch(14, 13, 9, 3) == [".........", "...BAY...", "........."]
@@ -223,8 +200,7 @@ test "with no colors a bay is dotted to its edges, and its mouth is open" with s
 }
 
 test "with no colors a parked rig stands out from the bay on both sides" with scenarios {
-  run_as_written()
-  scenarios.run(main.main, autostart: false, settings: ["NO_COLOR=1", "HOME=home"], () => {
+  on_machine(settings: ["NO_COLOR=1", "HOME=home"], () => {
     game = game_about_to_park(6, 0)
     game.press("\x1b")
     expect game.shows("PARKED!") and game.patch(7, 13, 4, 3) == ["▁▁▁▁", "####", "...."]
@@ -396,7 +372,7 @@ test "a best run that I've taken over replaces another game's drive only once it
     with scenarios {
   (steps, waiting) = each((0, "Two Up 1.0 m"), (5, "Roadhouse 2.5 m"))
   on_machine(() => {
-    write_file(logbook_at_home, Logbook { best: best_of(parked(0)) }.encode())
+    write_file(logbook_at_home, logbook_with([parked(0)]).encode())
     var game = OpenGame()
     game_at_two_up().quit()
     game.press("\r")
@@ -453,7 +429,7 @@ test "Enter asks before it replaces a waiting drive" with scenarios {
 
 test "Enter in a best run asks too, but not once I've returned to the drive" with scenarios {
   on_machine(() => {
-    write_file(logbook_at_home, Logbook { best: best_of(parked(0)) }.encode())
+    write_file(logbook_at_home, logbook_with([parked(0)]).encode())
     leave_the_15_m_drive()
     first = OpenGame()
     first.press("b\r")
@@ -474,8 +450,7 @@ test "Enter in a best run asks too, but not once I've returned to the drive" wit
 // Opens a game that Esc will park, some steps beyond the middle of a job's bay. The logbook has a
 // run of 31.0 m for Roadhouse, and one for The Bore.
 fn game_about_to_park(job: Size, beyond: Int) -> OpenGame {
-  var book = Logbook { best: best_of(parked(0)), waiting: parked(job, beyond) }
-  expect book.best.enter(parked(2))
+  book = logbook_with([parked(0), parked(2)], waiting: parked(job, beyond))
   write_file(logbook_at_home, book.encode())
   OpenGame()
 }
@@ -487,7 +462,7 @@ fn saved_steps(depot: Str) -> Size? {
 
 test "whatever fails during a save, a saved run is lost only to a better one" with scenarios {
   set_time_limit(120s)
-  scenarios.run(main.main, autostart: false, settings: ["HOME=home"], () => {
+  on_machine(has_faults: true, () => {
     game = game_about_to_park(0, -10)
     was_told_saved = simulate(() => {
       game.process.type_text("\x1b")
@@ -506,7 +481,7 @@ test "whatever fails during a save, a saved run is lost only to a better one" wi
 
 test "games that park and quit at the same time lose none of each other's runs" with scenarios {
   set_time_limit(120s)
-  scenarios.run(main.main, autostart: false, settings: ["HOME=home"], () => {
+  on_machine(has_faults: true, () => {
     games = [game_about_to_park(0, -5), game_about_to_park(0, -10), game_about_to_park(1, 0)]
     sim.set_max_delay(200ms)  // A game that's held up for seconds makes the others' saves fail.
     simulate(only: [:slow], () => {

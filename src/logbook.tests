@@ -1,13 +1,7 @@
 import ./app { Job }
 import ./attempt { Step }
-import ./fixtures { back_in, drive, parked }
+import ./fixtures { back_in, drive, logbook_with, parked }
 import ./rig { Gear, Notch }
-
-fn with_runs(runs: [Attempt]) -> Logbook {
-  var book = Logbook.new()
-  for run in runs { expect book.best.enter(run) }
-  book
-}
 
 fn file_of(take best_runs: List<Recording>, take waiting: Recording? = none) -> List<u8> {
   json.encode(Saved { best_runs, waiting }).into_bytes()
@@ -16,7 +10,7 @@ fn file_of(take best_runs: List<Recording>, take waiting: Recording? = none) -> 
 expect decode(none).best.by_depot.is_empty() and decode(none).waiting is none
 
 test "every depot's run reads back as it was driven" {
-  book = with_runs(List.filled_by(depots.all.size, job => parked(job)))
+  book = logbook_with(List.filled_by(depots.all.size, job => parked(job)))
   expect decode(book.encode()) == book
 }
 
@@ -25,7 +19,7 @@ test "a run reads back with the stars that it earned" {
   (has_spotter, has_takeover) = (each(false, true), each(false, true))
   if has_spotter { run.use_spotter() }
   if has_takeover { run.take_over(305) }
-  expect decode(with_runs([run]).encode()).best.by_depot["Roadhouse"].stars()
+  expect decode(logbook_with([run]).encode()).best.by_depot["Roadhouse"].stars()
     == 3 - Int(has_spotter) - Int(has_takeover)
 }
 
@@ -48,8 +42,7 @@ test "any drive reads back with its history, its wheel and its lost stars" (
     }
   }
 
-  again = decode(Logbook { best: BestRuns.new(), waiting: attempt }.encode()).waiting
-    else panic("it's lost")
+  again = decode(logbook_with([], attempt).encode()).waiting else panic("it's lost")
   expect again.history == attempt.history and again.status() == attempt.status()
   expect again.depot == attempt.depot and again.wheel == attempt.wheel
   expect again.has_taken_over == attempt.has_taken_over

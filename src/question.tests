@@ -1,20 +1,17 @@
 // These tests play by the keys, in a game that has opened on a waiting drive.
 import extra/tui
 import ./attempt { Attempt }
-import ./best_runs { BestRuns }
 import ./depots
 import ./fixtures
 import ./keyboard { end, up }
-import ./logbook { Logbook }
 import ./player { Game }
 
 // A drive of 2 m is waiting at The Last Job, whose name is the longest. Long Paddock is selected,
 // and has a best run.
 fn game_with_a_waiting_drive() -> Game {
-  var best = BestRuns.new(), waiting = Attempt.new(depots.all[6])
-  expect best.enter(fixtures.parked(5))
+  var waiting = Attempt.new(depots.all[6])
   fixtures.back_in(edit waiting, 20)
-  var game = Game.opened(Logbook { best, waiting })
+  var game = Game.opened(fixtures.logbook_with([fixtures.parked(5)], waiting))
   game.press(up)
   game
 }

@@ -317,10 +317,7 @@ fn Game.expect_tracks(edit self, chosen: Size, units: [Size]) {
 test "the replay's dots are just where the tires rolled, with or without the spotter" {
   var game = Game.at_job(6, 160, 48)
   game.press(each("", "h"))
-  for leg in reverse depots.all[6].way_out {
-    drive(edit game.app.attempt, :backward, leg.wheel, leg.meters * 10)
-  }
-
+  fixtures.back_in(edit game.app.attempt)
   for chosen in [0, 250, game.app.attempt.now()] {
     game.replay_at(chosen)
     game.expect_tracks(chosen, [0, 1, 2, 3])

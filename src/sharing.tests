@@ -2,12 +2,10 @@
 // drive with a plain model of README.md's rules after each quit.
 import server/scenarios { read_file_bytes, write_file }
 import ./attempt { Attempt }
-import ./best_runs { BestRuns }
 import ./depots
 import ./fixtures
-import ./logbook { Logbook }
-import ./main
-import ./terminal_player { OpenGame }
+import ./logbook
+import ./terminal_player { OpenGame, on_machine }
 
 // Every step that's driven here is straight back, so this tells any two drives apart.
 data Drive {
@@ -104,9 +102,8 @@ fn FirstWaiting.attempt(self) -> Attempt? {
 
 // Each visit ends in a quit, and a new game takes that seat.
 fn play(first: FirstWaiting, visits: [Visit]) {
-  run_as_written()
-  scenarios.run(main.main, autostart: false, () => {
-    write_file("book", Logbook { best: BestRuns.new(), waiting: first.attempt() }.encode())
+  on_machine(() => {
+    write_file("book", fixtures.logbook_with([], first.attempt()).encode())
     var seats = [Seat(), Seat()]
     for visit in visits {
       edit seat = seats[if visit.is_to_first { 0 } else { 1 }]

@@ -2,7 +2,15 @@
 import extra/tui
 import server/scenarios { HostProcess, becomes_true, start_command, wait }
 import ./keyboard { Player, keys_to_roll }
+import ./main
 import ./rig { Notch }
+
+// Runs a scene on a machine that has the game, and a folder named home. Unless it `has_faults`,
+// nothing goes wrong there but what the scene does.
+pub fn on_machine(settings: [Str] = ["HOME=home"], has_faults: Bool = false, scene: fn()) {
+  if not has_faults { run_as_written() }
+  scenarios.run(main.main, autostart: false, settings: settings, files: [("home/notes", "")], scene)
+}
 
 pub data OpenGame { process: HostProcess }
 

@@ -195,11 +195,11 @@ test "the whole day can be played with the keys" {
   expect game.app.screen is :menu(list) and list.selected == 6
 }
 
-// Backs into the first depot the way that its rig came out.
+// Backs into the first depot the way that its rig came out, with the timer rolling every step.
 fn Game.park_unaided(edit self) {
-  for leg in reverse depots.all[0].way_out {
-    @press(keys_to_roll(:backward, leg.wheel))
-    @wait(leg.meters * 10)
+  for (wheel, steps) in fixtures.way_in(depots.all[0]) {
+    @press(keys_to_roll(:backward, wheel))
+    @wait(steps)
   }
 
   @press(" ")
@@ -251,10 +251,7 @@ fn Game.units_with_tracks(edit self) -> List<Size> {
 test "T shows one unit's tracks at a time" {
   var game = Game.new(160, 48)
   game.app.start(5)
-  for leg in reverse depots.all[5].way_out {
-    fixtures.drive(edit game.app.attempt, :backward, leg.wheel, leg.meters * 10)
-  }
-
+  fixtures.back_in(edit game.app.attempt)
   game.press("r")
   for unit in [1, 2, 3, 0] {
     game.press("t")
