@@ -73,6 +73,17 @@ pub fn Game.wait(edit self, beats: Int) {
   }
 }
 
+// Lets some time go by, with each of the timer's beats in it.
+pub fn Game.spend(edit self, time: Duration) {
+  var remaining = time
+  while remaining > 0ms {
+    beat = min(@session.next_timeout() else remaining, remaining)
+    @session.advance(beat)
+    _ = @frame()
+    remaining -= beat
+  }
+}
+
 // Backs for some steps, and leaves the rig rolling. Only the last step is drawn, to save time.
 pub fn Game.back(edit self, wheel: Notch, steps: Int) {
   @press(keys_to_roll(:backward, wheel))

@@ -116,17 +116,6 @@ test "N starts again after a crash" {
   expect game.frame().text() == fresh.frame().text()
 }
 
-// Plays by nothing but what the spotter says on the screen, looking again every 0.8 m.
-fn Game.obey_spotter(edit self) {
-  for _ in 0..200 {
-    said = @frame().text().lines().first_where(line => line.contains("Spotter:")) else return
-    if said.contains("Press Space") { return @press(" ") }
-    gear = if said.contains("↑") { up } else { down }
-    @press(left.repeat(said.count("←")) + right.repeat(said.count("→")) + gear)
-    @wait(8)
-  }
-}
-
 // Returns the keys that the spotter's words on the screen call for.
 fn Game.called_keys(edit self) -> Text? {
   said = @line_with("Spotter:")
@@ -136,27 +125,22 @@ fn Game.called_keys(edit self) -> Text? {
   left.repeat(said.count("←")) + right.repeat(said.count("→")) + gear
 }
 
-// Lets some time go by, with each of the timer's beats in it.
-fn Game.spend(edit self, time: Duration) {
-  var remaining = time
-  while remaining > 0ms {
-    beat = min(@session.next_timeout() else remaining, remaining)
-    @session.advance(beat)
-    _ = @frame()
-    remaining -= beat
-  }
-}
+// How often a driver reads the spotter's call. One who goes by the clock may act on it late.
+type Reading = every_80_cm | timed(period: Duration, delay: Duration)
 
-// Reads the spotter's call once in each period, and acts on it after a delay, until the rig has
-// parked or crashed, or the spotter has given up.
-fn Game.obey_in_time(edit self, period: Duration, delay: Duration) {
-  for _ in 0..1000 {
+// Plays by nothing but what the spotter says on the screen, until the rig has parked or crashed, or
+// the spotter has given up.
+fn Game.obey(edit self, reading: Reading) {
+  for _ in 0..200 {
     if @app.attempt.status() is not :driving { return }
     keys = @called_keys()
-    @spend(delay)
+    if reading is :timed(_, delay) { @spend(delay) }
     @press(keys else " ")
     if keys is none { return }
-    @spend(period - delay)
+    match reading {
+      :every_80_cm => @wait(8)
+      :timed(period, delay) => @spend(period - delay)
+    }
   }
 }
 
@@ -165,7 +149,7 @@ test "obeying once a second parks a rig that has room to straighten" {
   for (wheel, steps) in [(0, 10), (-8, 40), (6, 100)] { game.back(wheel, steps) }
   game.press(" h")
   expect game.shows("Hitch 1 51°L")
-  game.obey_in_time(1s, each(0ms, 400ms))
+  game.obey(:timed(1s, each(0ms, 400ms)))
   expect game.shows("PARKED! ★★☆")
 }
 
@@ -177,7 +161,7 @@ test "the spotter doesn't hold a long turn until it jackknifes" {
 
   game.press(" h")
   (period, delay) = each((1s, 0ms), (1s, 400ms), (400ms, 400ms))
-  game.obey_in_time(period, delay)
+  game.obey(:timed(period, delay))
   expect game.shows("PARKED!") or game.shows("I can't get you in")
 }
 
@@ -187,7 +171,7 @@ test "the whole day can be played with the keys" {
   for place in depots.all {
     expect game.shows(place.name)
     game.press("h")
-    game.obey_spotter()
+    game.obey(:every_80_cm)
     expect game.shows("PARKED!")
     game.press("\r")
   }
@@ -292,7 +276,7 @@ test "the spotter talks a badly bent road train out and back in" {
   game.wait(70)
   game.press("h")
   expect game.shows("Pull forward")
-  game.obey_spotter()
+  game.obey(:every_80_cm)
   expect game.shows("PARKED!")
 }
 
