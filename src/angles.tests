@@ -1,4 +1,5 @@
 // These tests play by the keys, and read the hitches' labels back from the map.
+import server/scenarios { read_file }
 import ./app { Job }
 import ./attempt { Attempt }
 import ./depot
@@ -12,6 +13,7 @@ import ./player { Game }
 import ./rig { Gear, Notch }
 import ./scene
 import ./sight { Label }
+import ./terminal_player { OpenGame, logbook_at_home, on_machine }
 
 // Returns the label that's in the color of this hitch's trailer.
 fn Game.label(edit self, hitch: Size) -> Label {
@@ -52,6 +54,56 @@ fn Game.expect_labels(edit self, texts: List<Text>, side: Side) {
     expect offset.y * side.north > 2.5 and 3.7 < offset.length() < 6.3
   }
 }
+
+// Turns the angles on and off. Each label has to agree with its gauge, and they have to leave all
+// the rest of the screen alone, along with every mark, name and outline.
+fn Game.expect_harmless_labels(edit self) {
+  (screen, bare) = (sight.cells(@frame()), @map())
+  @press("g")
+  var map = @map()
+  if not @app.display.is_zoomed {
+    (place, current) = (copy @app.shown().depot, copy @app.shown().history[@app.moment()].rig)
+    expect @readings().size == place.trailers
+    expect sight.misdrawn(map, @overview(place), current, place) == []
+  }
+
+  expect sight.lost_with_fewer_colors(map) == []
+  gauges = @line_with("Wheel ")
+  titles = gauges.words().list()
+  for label in sight.labels(map) {
+    hitch = [1, 2, 3].first_where(unit => unit_paint(unit).rgb.color() == label.color)
+      else panic("it has no trailer's color")
+    expect titles[3 * hitch - 1..3 * hitch + 2].join(" ") == "Hitch {hitch} {label.text}"
+    for column in label.column..label.column + label.text.char_count() {
+      covered = bare[label.row][column]
+      expect not covered.is_mark() and covered.char is not 'A'..='Z' | 'a'..='z'
+      map[label.row][column] = covered
+    }
+  }
+
+  expect map == bare
+  @press("g")
+  expect sight.cells(@frame()) == screen
+}
+
+type HeadStart = Int where 0 <= it <= 500
+type Steps = Int where 1 <= it <= 150
+
+table Press   | keys: Str {
+  steer_left  | "aa"
+  steer_right | "dd"
+  back        | "s"
+  forward     | "w"
+  space       | " "
+  replay      | "r"
+  enter       | "\r"
+  spotter     | "h"
+  restart     | "n"
+  menu        | "m"
+  watch       | "b"
+}
+
+type Presses = List<(Press, Bool)> where it.size <= 8
 
 test "G shows a hitch's angle, and G again leaves the screen as it was" {
   var game = Game.new()
@@ -157,40 +209,6 @@ test "G works after a park, and after a crash" {
   expect game.shows("JACKKNIFE") and game.shows("Hitch 1 {game.label(1).text}")
 }
 
-// Turns the angles on and off. Each label has to agree with its gauge, and they have to leave all
-// the rest of the screen alone, along with every mark, name and outline.
-fn Game.expect_harmless_labels(edit self) {
-  (screen, bare) = (sight.cells(@frame()), @map())
-  @press("g")
-  var map = @map()
-  if not @app.display.is_zoomed {
-    (place, current) = (copy @app.shown().depot, copy @app.shown().history[@app.moment()].rig)
-    expect @readings().size == place.trailers
-    expect sight.misdrawn(map, @overview(place), current, place) == []
-  }
-
-  expect sight.lost_with_fewer_colors(map) == []
-  gauges = @line_with("Wheel ")
-  titles = gauges.words().list()
-  for label in sight.labels(map) {
-    hitch = [1, 2, 3].first_where(unit => unit_paint(unit).rgb.color() == label.color)
-      else panic("it has no trailer's color")
-    expect titles[3 * hitch - 1..3 * hitch + 2].join(" ") == "Hitch {hitch} {label.text}"
-    for column in label.column..label.column + label.text.char_count() {
-      covered = bare[label.row][column]
-      expect not covered.is_mark() and covered.char is not 'A'..='Z' | 'a'..='z'
-      map[label.row][column] = covered
-    }
-  }
-
-  expect map == bare
-  @press("g")
-  expect sight.cells(@frame()) == screen
-}
-
-type HeadStart = Int where 0 <= it <= 500
-type Steps = Int where 1 <= it <= 150
-
 test "wherever the rig is, the labels agree with the gauges and hide nothing" (
   job: Job,
   head_start: HeadStart,
@@ -281,22 +299,6 @@ test "the angles survive a terminal that's too small for them" {
   expect game.readings() == before
 }
 
-table Press   | keys: Str {
-  steer_left  | "aa"
-  steer_right | "dd"
-  back        | "s"
-  forward     | "w"
-  space       | " "
-  replay      | "r"
-  enter       | "\r"
-  spotter     | "h"
-  restart     | "n"
-  menu        | "m"
-  watch       | "b"
-}
-
-type Presses = List<(Press, Bool)> where it.size <= 8
-
 test "a game in which G is pressed goes just as one in which it isn't" (presses: Presses) {
   set_time_limit(120s)
   var plain = Game.new(40, 12), angled = Game.new(40, 12)
@@ -312,4 +314,22 @@ test "a game in which G is pressed goes just as one in which it isn't" (presses:
     rest.display.shows_angles = false
     expect rest == plain.app
   }
+}
+
+test "the angles are off in the next game, and leave no trace in the logbook" with scenarios {
+  on_machine(() => {
+    var first = OpenGame()
+    first.press("\rgnmg{down}\r")
+    expect first.map().contains("2°R")
+    first.back_and_stop(0, 10)
+    first.quit()
+    saved_with_angles = read_file(logbook_at_home)
+
+    second = OpenGame()
+    expect second.shows("A drive is waiting at Wool Shed")
+    second.press("\x1b")
+    expect second.shows(" 1.0 m ") and not second.map().contains("°")
+    second.quit()
+    expect read_file(logbook_at_home) == saved_with_angles
+  })
 }

@@ -1,10 +1,14 @@
-// These tests play by the keys, in a game that has opened on a waiting drive.
+// Enter asks before it replaces a waiting drive.
 import extra/tui
+import server/scenarios { write_file }
 import ./attempt { Attempt }
 import ./depots
-import ./fixtures
-import ./keyboard { end, up }
+import ./fixtures { logbook_with, parked }
+import ./keyboard { down, end, up }
 import ./player { Game }
+import ./terminal_player {
+  OpenGame, leave_the_15_m_drive, logbook_at_home, on_machine, waiting_in_next_game,
+}
 
 // A drive of 2 m is waiting at The Last Job, whose name is the longest. Long Paddock is selected,
 // and has a best run.
@@ -45,6 +49,10 @@ fn Game.expect_fair_questions(edit self, choices: [u8?]) {
 }
 
 type Choices = List<u8?> where it.size <= 12
+
+fn OpenGame.asks_about(self, depot: Str) -> Bool {
+  @screen().lines().any(line => line.contains("Enter again") and line.contains(depot))
+}
 
 test "whatever is pressed, a waiting drive is replaced only by Enter, after a question" (
   is_watching: Bool,
@@ -94,4 +102,74 @@ test "the question leaves room for all of the menu" {
   before = game.frame().text()
   game.press("\r")
   expect game.is_asking() and before.lines().all(line => game.shows(line))
+}
+
+test "Enter asks before it replaces a waiting drive" with scenarios {
+  on_machine(() => {
+    leave_the_15_m_drive()
+    first = OpenGame()
+    first.press("\r")
+    expect first.shows("> 1. Roadhouse") and first.asks_about("Roadhouse")
+    first.quit()
+
+    second = OpenGame()
+    second.press("\r\x1b")
+    expect second.shows(" 15.0 m ") and not second.shows("Enter again")
+    second.quit()
+
+    third = OpenGame()
+    third.press("\r{down}")
+    expect not third.shows("Enter again")
+    third.press("\r")
+    expect third.shows("> 2. Wool Shed") and third.asks_about("Roadhouse")
+    third.press("\r")
+    expect third.screen().starts_with(" Wool Shed") and third.shows(" 0.0 m ")
+    third.quit()
+  })
+}
+
+test "Enter in a best run asks too, but not once I've returned to the drive" with scenarios {
+  on_machine(() => {
+    write_file(logbook_at_home, logbook_with([parked(0)]).encode())
+    leave_the_15_m_drive()
+    first = OpenGame()
+    first.press("b\r")
+    expect first.shows("BEST RUN") and first.asks_about("Roadhouse")
+    first.press("\r")
+    expect first.shows(" 0.0 m   0 shunts     STOPPED")
+    first.kill()
+
+    second = OpenGame()
+    second.press("\x1b")
+    expect second.shows(" 15.0 m ")
+    second.press("m\r")
+    expect second.shows(" 0.0 m   0 shunts     STOPPED")
+    second.quit()
+  })
+}
+
+test "only a key that works in the menu ends the question, and Ctrl-C keeps the drive"
+    with scenarios {
+  on_machine(() => {
+    leave_the_15_m_drive()
+    game = OpenGame()
+    for (key, has_no_run, is_asking) in [
+      ("b", true, false),
+      ("\r", true, true),
+      ("z", true, true),
+      ("g", true, true),
+      ("b", true, false),
+      ("\r", true, true),
+      (up, false, false),
+      ("\r", false, true),
+    ] {
+      game.press(key)
+      expect game.shows("> 1. Roadhouse") and game.shows("No run to watch yet") == has_no_run
+      expect game.asks_about("Roadhouse") == is_asking
+    }
+
+    game.press("\x03")
+    expect game.process.wait_for_exit(1s) == 130
+    expect waiting_in_next_game() == "Roadhouse 15.0 m 0 shunts STOPPED"
+  })
 }

@@ -1,11 +1,16 @@
-// Plays generated visits to two games on one logbook, by the real main, and compares the waiting
-// drive with a plain model of README.md's rules after each quit.
+// Games that are open on one logbook at the same time. Some tests play generated visits to two of
+// them, and compare the waiting drive with a plain model of README.md's rules after each quit.
+import sim
 import server/scenarios { read_file_bytes, write_file }
 import ./attempt { Attempt }
 import ./depots
-import ./fixtures
+import ./fixtures { logbook_with, parked }
+import ./keyboard { Player }
 import ./logbook
-import ./terminal_player { OpenGame, on_machine }
+import ./terminal_player {
+  OpenGame, game_about_to_park, game_at_two_up, leave_the_15_m_drive, logbook_at_home, on_machine,
+  runs_in_next_game, saved_steps, waiting_in_next_game,
+}
 
 // Every step that's driven here is straight back, so this tells any two drives apart.
 data Drive {
@@ -90,7 +95,9 @@ fn Seat.after_quit(self, before: Drive?) -> Drive? {
 }
 
 type Moves = List<Move> where it.size <= 3
+
 data Visit { is_to_first: Bool, moves: Moves }
+
 type FirstWaiting = nothing | short_drive | drive_in_bay
 
 fn FirstWaiting.attempt(self) -> Attempt? {
@@ -144,4 +151,107 @@ test "after another game has only turned the wheel, my quit counts just if I've 
     Visit { is_to_first: true, moves: [:steer] },
     Visit { is_to_first: false, moves },
   ])
+}
+
+test "two games share a logbook" with scenarios {
+  on_machine(() => {
+    var first = OpenGame(), second = OpenGame()
+    first.press("\r")
+    first.park_at_roadhouse(9)
+    second.press("\r")
+    second.park_at_roadhouse(11)
+    expect second.shows("Best ★★★, 0 shunts, 30.0 m") and not second.shows("New best")
+
+    second.press("\r")
+    second.back_along([(0, 200), (-5, 130)])
+    second.finish_with(6)
+    first.quit()
+    second.quit()
+
+    third = OpenGame()
+    expect third.runs() == ["Roadhouse ★★★ 0 shunts, 30.0 m", "Wool Shed ★★★ 0 shunts, 39.0 m"]
+    third.quit()
+  })
+}
+
+test "another game's drive outlasts my quit, unless I've driven too" with scenarios {
+  (keys, steps, waiting) =
+    each(("", 0, "Roadhouse 1.0 m"), ("s\r", 0, "Roadhouse 1.0 m"), ("s\r", 20, "Wool Shed 2.0 m"))
+
+  on_machine(() => {
+    var first = OpenGame(), second = OpenGame()
+    first.press("\r")
+    first.back_and_stop(0, 10)
+    first.quit()
+    second.press(keys)
+    if steps > 0 { second.back_and_stop(0, steps) }
+    second.quit()
+    expect waiting_in_next_game() == "{waiting} 0 shunts STOPPED"
+  })
+}
+
+test "a game that only turned the wheel undoes no driving, and wins back no star" with scenarios {
+  on_machine(() => {
+    leave_the_15_m_drive()
+    var first = OpenGame()
+    second = OpenGame()
+    first.press("\x1bh")
+    first.back_and_stop(4, 60)
+    first.quit()
+    second.press("\x1ba")
+    second.quit()
+
+    var third = OpenGame()
+    third.press("\x1b")
+    expect third.shows("Roadhouse") and third.shows(" 21.0 m ")
+    third.finish_with(10)
+    expect third.shows("PARKED! ★★☆")
+    third.quit()
+  })
+}
+
+test "a best run that I've taken over replaces another game's drive only once it has rolled"
+    with scenarios {
+  (steps, waiting) = each((0, "Two Up 1.0 m"), (5, "Roadhouse 2.5 m"))
+  on_machine(() => {
+    write_file(logbook_at_home, logbook_with([parked(0)]).encode())
+    var game = OpenGame()
+    game_at_two_up().quit()
+    game.press("\r")
+    game.back_and_stop(0, 10)
+    game.press("mbdd\r")
+    if steps > 0 { game.back_and_stop(0, steps) }
+    game.quit()
+    expect waiting_in_next_game() == "{waiting} 0 shunts STOPPED"
+  })
+}
+
+test "a drive that another game has parked doesn't come back" with scenarios {
+  on_machine(() => {
+    leave_the_15_m_drive()
+    var first = OpenGame()
+    second = OpenGame()
+    first.press("\x1b")
+    first.back_and_stop(4, 60)
+    first.finish_with(10)
+    first.quit()
+    second.quit()
+    expect waiting_in_next_game() is none
+    expect runs_in_next_game() == ["Roadhouse ★★★ 0 shunts, 31.0 m"]
+  })
+}
+
+test "games that park and quit at the same time lose none of each other's runs" with scenarios {
+  set_time_limit(120s)
+  on_machine(has_faults: true, () => {
+    games = [game_about_to_park(0, -5), game_about_to_park(0, -10), game_about_to_park(1, 0)]
+    sim.set_max_delay(200ms)  // A game that's held up for seconds makes the others' saves fail.
+    simulate(only: [:slow], () => {
+      for game in games { game.process.type_text("\x1bq") }
+      for game in games { expect game.process.wait_for_exit(1m) == 0 }
+    })
+
+    expect games.all(game => not game.process.terminal_output().contains("Not saved"))
+    expect ["Roadhouse", "Wool Shed", "The Bore"].map(saved_steps) == [300, 390, 710]
+  })
 }
