@@ -4,7 +4,7 @@ import ./app { Job }
 import ./attempt { Attempt }
 import ./depot
 import ./depots
-import ./fixtures { drive }
+import ./fixtures { HeadStart, Steps, drive }
 import ./geometry { Point }
 import ./keyboard { Player, down, home, left, right }
 import ./paint { Paint, unit_paint }
@@ -85,9 +85,6 @@ fn Game.expect_harmless_labels(edit self) {
   @press("g")
   expect sight.cells(@frame()) == screen
 }
-
-type HeadStart = Int where 0 <= it <= 500
-type Steps = Int where 1 <= it <= 150
 
 table Press   | keys: Str {
   steer_left  | "aa"

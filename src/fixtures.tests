@@ -2,9 +2,13 @@
 import ./attempt { Attempt }
 import ./depot { Depot, Leg, Obstacle }
 import ./depots
-import ./geometry { Pose, direction, point }
+import ./geometry { Point, Pose, direction, point }
 import ./logbook { Logbook }
 import ./rig { Gear, Notch, Rig, TrailerCount }
+
+// For generated drives: the length of a move, and how far along the way in it begins.
+pub type Steps = Int where 1 <= it <= 150
+pub type HeadStart = Int where 0 <= it <= 500
 
 pub fn pose(x: F64, y: F64, degrees: F64 = 0.0) -> Pose {
   Pose { at: point(x, y), facing: direction(degrees.to_radians()) }
@@ -85,4 +89,10 @@ pub fn logbook_with(runs: [Attempt], take waiting: Attempt? = none) -> Logbook {
   var book = Logbook { ..Logbook.new(), waiting }
   for run in runs { expect book.best.enter(run) }
   book
+}
+
+// A hitch is in the middle of the bumper of the unit that tows it.
+pub fn coupling(current: Rig, hitch: Size) -> Point {
+  tower = current.body(hitch - 1)
+  tower.corner(:rear_left).mix(tower.corner(:rear_right), 0.5)
 }

@@ -1,4 +1,6 @@
+import ./depots
 import ./fixtures { after, pose }
+import ./player { Game }
 
 fn drawn(current: Rig, wheel: Notch) -> Text {
   var frame = Frame.new((80, rows))
@@ -18,4 +20,12 @@ test reading {
   74.99 => "74°L"
   -75.0 => "75°R"
   -0.4  => " 0° "
+}
+
+test "the wheel gauge follows the keys before the rig has moved, but a replay's doesn't" {
+  var game = Game.at_job(6)
+  game.press("ddd")
+  game.expect_gauges(depots.all[6].start(), -3)
+  game.press("r")
+  game.expect_gauges(depots.all[6].start(), 0)
 }

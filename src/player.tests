@@ -5,7 +5,7 @@ import ./app { App }
 import ./attempt { Attempt }
 import ./depot { Depot }
 import ./gauges
-import ./keyboard { Player, down, keys_to_roll }
+import ./keyboard { Player, down, home, keys_to_roll, right, up }
 import ./logbook { Logbook, Verdict }
 import ./picture { Camera }
 import ./rig { Notch, Rig }
@@ -127,4 +127,21 @@ pub fn Game.expect_gauges(edit self, current: Rig, wheel: Notch) {
   for hitch in 1..=current.trailers() {
     expect titles.contains("Hitch {hitch} {current.hitch_degrees(hitch).abs().floor()}°")
   }
+}
+
+// Opens the replay, and winds forward from its start.
+pub fn Game.replay_at(edit self, moment: Size) {
+  @press("r{home}" + right.repeat(moment / 10) + up.repeat(moment % 10))
+}
+
+// Returns the column and row of the map at which this mark is drawn.
+pub fn Game.find_mark(edit self, mark: Char) -> (Size, Size)? {
+  sight.find_all(@map(), mark).first()
+}
+
+pub fn jackknifed() -> Game {
+  var game = Game.new()
+  game.press("aaaaaaaa{down}")
+  game.wait(100)
+  game
 }

@@ -85,7 +85,7 @@ pub fn draw(app: App, keys: Str) {
   ui.label(" {keys}", style: Style { dim: true })
 }
 
-fn current_remark(app: App) -> Remark {
+pub fn current_remark(app: App) -> Remark {
   require app.moment() <= app.shown().now()
 
   claim is_true_alarm(result, chosen(app).rig, subject(app).depot)
@@ -189,7 +189,7 @@ fn draw_timeline(edit frame: Frame, app: App) {
 
 // A close-up follows the last trailer, until there's a crash to look at. It always takes in the
 // place that the remark is about.
-fn camera_for(app: App, frame: Frame, remark: Remark) -> Camera {
+pub fn camera_for(app: App, frame: Frame, remark: Remark) -> Camera {
   place = app.shown().depot
   if not app.display.is_zoomed { return scene.overview(place, frame.columns, frame.rows) }
   if remark.tone is :bad and remark.spot is some(spot) {

@@ -271,8 +271,8 @@ fn Cell.is_washed_out(self, palette: ColorSupport) -> Bool {
     and ground_colors.any(ground => swatch(ground, palette) == swatch(ink, palette))
 }
 
-// Returns the cells that show something in true color, and that a terminal with fewer colors or
-// none would show as bare ground.
+// Returns the cells that show something in true color, and that a terminal with 256 colors or 16
+// would show as bare ground. A cell of the bay counts too, if it has nothing but its gray.
 pub fn lost_with_fewer_colors(map: [List<Cell>]) -> List<Cell> {
   var lost = List<Cell>()
   for line in map {

@@ -1,7 +1,7 @@
 import ./app { Job }
 import ./attempt { Attempt }
 import ./depots
-import ./fixtures { back_in, drive, pose, yard }
+import ./fixtures { HeadStart, back_in, drive, pose, yard }
 
 // How someone does what the spotter calls.
 data Driver {
@@ -66,7 +66,6 @@ fn expect_rescue(job: Job, short_of_bay: ShortOfBay, wrong_wheel: Notch, pace: P
 }
 
 type Meters = Int where 1 <= it <= 12
-type HeadStart = Int where 0 <= it <= 500
 type Mistake = (Gear, Notch, Meters)
 
 // Makes the mistakes, and stops short of any crash.
