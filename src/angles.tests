@@ -2,13 +2,13 @@
 import server/scenarios { read_file }
 import ./app { Job }
 import ./attempt { Attempt }
+import ./camera { Camera }
 import ./depot
 import ./depots
 import ./fixtures { HeadStart, Steps, drive }
 import ./geometry { Point }
 import ./keyboard { Player, down, home, left, right }
 import ./paint { Paint, unit_paint }
-import ./picture { Camera }
 import ./player { Game }
 import ./rig { Gear, Notch }
 import ./scene

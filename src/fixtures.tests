@@ -1,9 +1,12 @@
-// A plain yard, ways to put a rig in it, and logbooks, for the other tests.
+// A plain yard, ways to put a rig in it, logbooks and a small picture, for the other tests.
+import extra/tui { Frame }
 import ./attempt { Attempt }
+import ./camera { Camera }
 import ./depot { Depot, Leg, Obstacle }
 import ./depots
 import ./geometry { Point, Pose, direction, point }
 import ./logbook { Logbook }
+import ./picture { Picture }
 import ./rig { Gear, Notch, Rig, TrailerCount }
 
 // For generated drives: the length of a move, and how far along the way in it begins.
@@ -95,4 +98,14 @@ pub fn logbook_with(runs: [Attempt], take waiting: Attempt? = none) -> Logbook {
 pub fn coupling(current: Rig, hitch: Size) -> Point {
   tower = current.body(hitch - 1)
   tower.corner(:rear_left).mix(tower.corner(:rear_right), 0.5)
+}
+
+// Each column is 1 m wide and each row is 2 m tall, with (0, 0) at the bottom left.
+pub const small_view = Camera.framing(6, 3, point(3.0, 3.0), point(6.0, 6.0))
+
+// Draws a picture that has that view.
+pub fn drawn(picture: Picture) -> Frame {
+  var frame = Frame.new((6, 3))
+  picture.draw(edit frame)
+  frame
 }

@@ -70,7 +70,7 @@ fn differences(a: Mask, b: Mask) -> Int { Int((a ^ b).count_ones()) }
 pub fn nearest_block(ink: Mask) -> Glyph { best_of(blocks, ink).0 }
 
 // A block looks more solid than dots, so it's kept if it has no more samples wrong than this.
-pub const near_enough = 8
+const block_tolerance = samples_per_cell / 4
 
 // A line looks least like the rest of an outline, so it's used only to keep within a third.
 pub fn nearest(ink: Mask) -> Glyph {
@@ -86,7 +86,7 @@ fn block_or_dots(ink: Mask) -> (Glyph, Int) {
   (block, wrong) = best_of(blocks, ink)
   (dots, covered) = dots_of(ink)
   is_lost = block == blank and dots.count_ones() >= 2
-  is_poor = wrong > near_enough and wrong > differences(ink, covered)
+  is_poor = wrong > block_tolerance and wrong > differences(ink, covered)
   if not is_lost and not is_poor { return (block, wrong) }
   (Glyph { char: braille(dots), is_inverted: false }, differences(ink, covered))
 }

@@ -3,11 +3,11 @@ import extra/term_ui as ui
 import extra/tui { Frame }
 import ./app { App }
 import ./attempt { Attempt }
+import ./camera { Camera }
 import ./depot { Depot }
 import ./gauges
 import ./keyboard { Player, down, home, keys_to_roll, right, up }
 import ./logbook { Logbook, Verdict }
-import ./picture { Camera }
 import ./rig { Notch, Rig }
 import ./scene
 import ./sight { Cell }

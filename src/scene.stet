@@ -1,11 +1,12 @@
 // Paints a depot and a rig. Whatever is solid is painted from the shape that the judge uses, and
 // decoration stays inside that shape.
 import ./attempt { History }
+import ./camera { Camera }
 import ./depot { Depot, Obstacle, Waypoint }
 import ./gauges
 import ./geometry { Point, Pose, Rectangle, Shape, point }
 import ./paint { Layer, Paint, blend, unit_paint }
-import ./picture { Camera, Picture }
+import ./picture { Picture }
 import ./rig { Rig }
 
 // The width of a fence or a rail, and of a tank's wall.
@@ -42,7 +43,7 @@ pub fn paint_depot(edit picture: Picture, depot: Depot) {
   claim before Picture.fill(_, _, paint, _) { paint.layer is :scenery or Picture.fill never called }
 
   picture.fill(:rectangle(depot.bay), :bay)
-  picture.label(depot.bay.middle.at, "BAY", Paint.truck.rgb.color())
+  picture.write_name(depot.bay.middle.at, "BAY", Paint.truck.rgb.color())
 
   // The sides of the fence overlap, so the scrub goes on after all four of them.
   fence = depot.obstacles.filter(obstacle => obstacle.kind is :fence)
@@ -75,7 +76,7 @@ fn paint_obstacle(edit picture: Picture, obstacle: Obstacle) {
   picture.fill(shape, inside, inset: rim)
   (southwest, northeast) = shape.bounds()
   ink: u8 = if inside is :mud | :diesel | :water { 255 } else { 0 }
-  picture.label(southwest.mix(northeast, 0.5), name, :rgb(ink, ink, ink))
+  picture.write_name(southwest.mix(northeast, 0.5), name, :rgb(ink, ink, ink))
   if obstacle.kind is :cattle_pen and shape is :rectangle(pen) { paint_cattle(edit picture, pen) }
 }
 
@@ -143,7 +144,7 @@ const label_reach = 5.0
 // all the rest. One that has to move avoids the right side, and the other hitches.
 pub fn label_hitches(edit picture: Picture, rig: Rig) {
   // A label in a trailer's color has the reading of that trailer's hitch.
-  claim before Picture.note(_, text, color, _) {
+  claim before Picture.write_label(_, text, color, _) {
     any trailer in 1..=rig.trailers() {
       color == unit_paint(trailer).rgb.color()
         and text == gauges.reading(rig.hitch_degrees(trailer)).trim()
@@ -158,7 +159,7 @@ pub fn label_hitches(edit picture: Picture, rig: Rig) {
     if camera.cell_at(hitch.at) is none and camera.cell_at(spot) is none { continue }
 
     reading = gauges.reading(rig.hitch_degrees(trailer))
-    picture.note(reading.trim(), unit_paint(trailer).rgb.color(), middle => {
+    picture.write_label(reading.trim(), unit_paint(trailer).rgb.color(), middle => {
       is_misleading = hitch.local(middle).y < 0.0
         or hitches.any(other => (middle - other).length() < (middle - hitch.at).length())
       (middle - spot).length() + if is_misleading { label_reach } else { 0.0 }

@@ -3,12 +3,13 @@ import extra/term_ui as ui
 import extra/tui { Color, Frame, Style }
 import ./app { App }
 import ./attempt { Attempt, Snapshot }
+import ./camera { Camera }
 import ./depot { Depot }
 import ./gauges
 import ./geometry { Point }
 import ./judge
 import ./paint { unit_paint }
-import ./picture { Camera, Picture }
+import ./picture { Picture }
 import ./remarks { Remark, Tone }
 import ./rig { Notch, Rig, meters }
 import ./scene
@@ -219,7 +220,7 @@ fn draw_map(edit frame: Frame, app: App, remark: Remark) {
   claim if app.display.shows_angles {
     scene.label_hitches called
   } else {
-    Picture.note never called
+    Picture.write_label never called
   }
 
   claim before scene.label_hitches(_, labeled) {

@@ -2,11 +2,11 @@
 // It knows nothing of how the map was painted.
 import colors { ColorSupport }
 import extra/tui { Color, Frame, Style }
+import ./camera { Camera }
 import ./depot { Depot }
 import ./fixtures { pose }
 import ./geometry { Point, Rectangle, Shape, point }
 import ./paint { Layer, Paint, unit_paint }
-import ./picture { Camera }
 import ./rig { Part, Rig }
 
 pub data Cell { char: Char, style: Style }

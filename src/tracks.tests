@@ -1,8 +1,8 @@
 // The tires' tracks in the replay, and T, which chooses among them.
 import ./attempt { Snapshot }
+import ./camera { Camera }
 import ./fixtures
 import ./paint { unit_paint }
-import ./picture { Camera }
 import ./player { Game }
 import ./sight
 
