@@ -91,11 +91,6 @@ fn App.ask(edit self) {
   if edit @screen is :best_run(_, replay) { replay.is_playing = false }
 }
 
-pub fn App.question(self) -> Text? {
-  if not @is_asking() { return none }
-  "Press Enter again to replace the drive that's waiting at {@attempt.depot.name}."
-}
-
 pub fn App.end_question(edit self) {
   if edit @found is some(drive) and drive.stage is :in_question { drive.stage = :waiting }
 }

@@ -4,9 +4,9 @@ import extra/tui { Frame, Style }
 import ./app { App, Menu }
 import ./depots
 import ./paint { unit_paint }
+import ./remarks
 import ./rig { TrailerCount }
 import ./score { star_row }
-import ./screen { tone_style }
 
 const width = 72
 
@@ -53,7 +53,10 @@ pub fn draw(app: App, menu: Menu) {
     ui.label(waiting, style: Style { bold: true })
   }
 
-  if app.question() is some(question) { ui.label(" {question}", style: tone_style(:warning)) }
+  if app.is_asking() {
+    question = remarks.question(app.attempt.depot)
+    ui.label(" {question.text}", style: question.tone.style)
+  }
 
   if app.logbook_problem is some(problem) {
     ui.label(" The logbook can't be used, so nothing will be saved.", style: Style { bold: true })

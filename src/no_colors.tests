@@ -1,13 +1,14 @@
 // The map on a terminal with no colors, where only what's solid has blocks and the bay is dotted.
-import extra/tui { Frame }
 import server/scenarios
 import ./app
 import ./depots
 import ./fixtures { HeadStart }
 import ./geometry
 import ./keyboard { Player, down, up }
+import ./map
 import ./player { Game }
-import ./screen { camera_for, current_remark }
+import ./remarks
+import ./showing { Showing }
 import ./sight
 import ./terminal_player { OpenGame, game_about_to_park, on_machine }
 
@@ -29,8 +30,9 @@ fn Game.expect_dotted_bay(edit self) {
     @press(keys)
     screen = @frame()
     camera = if @app.display.is_zoomed {
-      remark = current_remark(@app)
-      camera_for(@app, Frame.new((screen.columns, screen.rows - 5)), remark)
+      showing = Showing(@app)
+      remark = remarks.on_moment(showing, @app.verdict)
+      map.close_up(showing, remark.mark, screen.columns, screen.rows - 5)
     } else {
       @overview(place)
     }

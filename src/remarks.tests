@@ -38,7 +38,7 @@ test "a rig that stops partly in the bay is told what's wrong" {
   expect said(pose(9.0, 25.0), [], is_stopped: false) == ""
   expect said(pose(28.0, 25.0, 180.0), []) == "Not parked: the rig has to be backed in."
   remark = about(:driving, Rig.straight(2, pose(4.0, 25.0)), yard(2), true)
-  expect remark?.spot == point(4.0, 23.75)
+  expect remark?.mark?.spot == point(4.0, 23.75)
 }
 
 test "a stopped rig is told of a close call outside the bay, or else of the corner that's out" {
@@ -74,7 +74,7 @@ test "a rig within half a meter of anything is warned of it, whether it's rollin
     if not is_within_half_a_meter(current, place) { continue }
     for is_stopped in [false, true] {
       remark = about(:driving, current, place, is_stopped) else panic("there's no remark")
-      spot = remark.spot else panic("{remark.text} has no mark")
+      spot = remark.mark?.spot else panic("{remark.text} has no mark")
       expect remark.text.contains(" m from ")
       expect place.obstacles.any(obstacle => obstacle.shape.distance(spot) < 0.5)
     }
