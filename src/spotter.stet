@@ -9,15 +9,20 @@ pub type Spotter { pub readonly route: List<Waypoint> }
 
 pub fn Spotter.new(place: Depot) -> Spotter { Spotter { route: place.route() } }
 
-// How many steps a driver is taken to roll between two calls. The slowest is a second in reverse.
+// A driver's *pace* is how many steps they roll before they listen again. The slowest listens once
+// a second, in reverse.
 const usual_pace = steps_per_meter / 2
 const slowest_pace = steps_per_second(:backward)
+const likely_paces = [usual_pace, slowest_pace]
+
+// A move is called only if it does no harm for this many steps, with the wheel held still.
+table safe_steps(gear: Gear) -> Size {
+  :backward => steps_per_second(:backward)
+  :forward  => 3 * steps_per_meter  // a second, and a bit more
+}
 
 // A shorter pull forward may only undo the last steps back, and then be undone in its turn.
 const shortest_pull = 4 * steps_per_meter
-
-// A pull forward needs this much room with the wheel held still, which is a second and a bit more.
-const room_ahead = 3 * steps_per_meter
 
 // The spotter doesn't ask for a turn that folds the first hitch beyond this many degrees.
 const tightest_turn = 60.0
@@ -38,35 +43,46 @@ pub fn Spotter.call(self, current: Rig, place: Depot, pulled: Size) -> Call {
     }
   }
 
+  // A rig that's in the bay only has to stop.
   if judge.miss(current, place.bay) is none { return :stop }
 
+  // Backing is what gets it in, so that comes first if it's going to work.
   (forward, backward) = (eased(current, @wheel_forward(current)), @wheel_backward(current))
-  has_room = can_hold(current, place, :forward, forward, room_ahead)
-
-  // It's harder to start backing than to keep on, or the calls would dither. A pull forward goes on
-  // until the rig is well lined up. If the room runs out, backing has to work at any pace. So once
-  // the slowest driver has been called back from a pull, they're called all the way in.
-  paces = [usual_pace, slowest_pace]
-  may_back = if pulled == 0 {
-    paces.any(pace => @can_back_in(copy current, place, pace))
-  } else if has_room {
-    pulled >= shortest_pull
-      and @is_lined_up(current)
-      and paces.all(pace => @can_back_in(copy current, place, pace))
-  } else {
-    @can_back_in_at_any_pace(current, place)
-  }
-
-  if may_back and can_hold(current, place, :backward, backward, slowest_pace) {
+  has_room = is_safe(current, place, :forward, forward)
+  if @should_back(current, place, pulled, has_room)
+      and is_safe(current, place, :backward, backward) {
     return :roll(:backward, backward)
   }
 
+  // Pulling forward along the route straightens the rig for another try.
   if has_room { return :roll(:forward, forward) }
-  if @last_resort(current, place, forward) is some(wheel) {
-    :roll(:forward, wheel)
-  } else {
-    :give_up
+
+  // The route is blocked, but another wheel may get past.
+  if @last_resort(current, place, forward) is some(wheel) { return :roll(:forward, wheel) }
+
+  :give_up
+}
+
+// It's harder to start backing than to keep on, or the calls would dither. `has_room` is whether
+// the rig could pull forward instead.
+fn Spotter.should_back(self, current: Rig, place: Depot, pulled: Size, has_room: Bool) -> Bool {
+  // A rig that isn't pulling forward keeps backing, so long as a likely driver would get in.
+  if pulled == 0 {
+    return likely_paces.any(pace => @can_back_in(copy current, place, pace))
   }
+
+  // A pull that has run out of room may end badly lined up, so backing has to work for everyone.
+  if not has_room { return @can_back_in_at_any_pace(current, place) }
+
+  // Any other pull goes on until both likely drivers would get in, so that the slower one, once
+  // called back, is called all the way.
+  pulled >= shortest_pull
+    and @is_lined_up(current)
+    and likely_paces.all(pace => @can_back_in(copy current, place, pace))
+}
+
+fn is_safe(current: Rig, place: Depot, gear: Gear, wheel: Notch) -> Bool {
+  can_hold(copy current, place, gear, wheel, safe_steps(gear))
 }
 
 // Whether a driver can keep to this gear and wheel for some steps, with no crash.
@@ -106,7 +122,7 @@ fn eased(current: Rig, take wheel: Notch) -> Notch {
 fn Spotter.last_resort(self, current: Rig, place: Depot, blocked: Notch) -> Notch? {
   wheels: List<Notch> = List.filled_by(2 * full_lock + 1, index => index - full_lock)
   for wheel in wheels.sorted_by(each => (each - blocked).abs()) {
-    if can_hold(copy current, place, :forward, wheel, room_ahead)
+    if is_safe(current, place, :forward, wheel)
         and @can_back_in_at_any_pace(after_a_second_forward(copy current, wheel), place) {
       return wheel
     }
@@ -115,19 +131,13 @@ fn Spotter.last_resort(self, current: Rig, place: Depot, blocked: Notch) -> Notc
   none
 }
 
-// Tries the rest of the job, as a driver who listens after each `pace` steps.
+// Rehearses the rest of the job in reverse, with a driver of this pace.
 fn Spotter.can_back_in(self, take current: Rig, place: Depot, pace: Int) -> Bool {
   var wheel: Notch = 0
   for step in 0..2 * @route.size {
     if step % pace == 0 {
       if judge.miss(current, place.bay) is none { return true }
-      wheel = @wheel_backward(current)
-
-      // A quick driver could steer out of a fold with a wheel that the spotter may not call.
-      is_bent = current.hitch_degrees(1).abs() > may_fold
-      if is_bent and not can_hold(copy current, place, :backward, wheel, slowest_pace) {
-        return false
-      }
+      wheel = @rehearsed_wheel(current, place) else return false
     }
 
     current = current.rolled(:backward, wheel)
@@ -135,6 +145,15 @@ fn Spotter.can_back_in(self, take current: Rig, place: Depot, pace: Int) -> Bool
   }
 
   false
+}
+
+// Returns the wheel that the spotter would call for backing, or none if he couldn't call it. That
+// stops a rehearsal from steering out of a fold with a wheel that only a quick driver survives.
+// It's slow to find out, so a rig that's too straight to fold is taken on trust.
+fn Spotter.rehearsed_wheel(self, current: Rig, place: Depot) -> Notch? {
+  wheel = @wheel_backward(current)
+  is_bent = current.hitch_degrees(1).abs() > may_fold
+  if is_bent and not is_safe(current, place, :backward, wheel) { none } else { wheel }
 }
 
 // The slowest pace is the likeliest to fail, and the quickest to try.
