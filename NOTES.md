@@ -24,6 +24,7 @@
 
 ### The replay
 - It can be opened at any time. The moment of a crash or a park can't be taken over, and taking over forgets the tracks after the chosen moment.
+- Tracks show only on open ground, in cells that have no edge in them.
 - A jackknife began at the last moment when its hitch was within 5° of straight or wasn't folding further. If the hitch in front was already folding then, it's traced back through that one in the same way.
 
 ### The spotter
@@ -33,7 +34,7 @@
 
 ### The map
 - A rare gap at a hitch that no character fits to within a third gets the nearest character. The map doesn't shift for it.
-- With no colors, a cell that's at least half bay has a `.`, and one with less has a single dot where the bay is. A cell that shows something solid, or is over a quarter solid, has no dot.
+- With no colors, only what's solid has blocks. A cell that's at least half bay has a `.`, and one with less has a single dot where the bay is. A cell that shows something solid, or is over a quarter solid, has no dot.
 - The close-up follows the last hitch. It centers on a crash, and pans as far as it must to show a `!`, or the `◆` at its moment.
 - Z and G work wherever the map is shown. The zoom and the angles are off when the game opens, stay as I set them, and aren't saved.
 - A hitch's label is 5 m out from the hitch, on the left of the unit that pulls it. It never covers the rig, the outline of anything solid, a mark, a name or another label, but it may cover tracks, the spotter's route and a sliver of the bay's edge.

@@ -77,7 +77,7 @@ If a save fails you're told "Not saved", and the next park or quit tries again. 
 - You can keep to any move that the spotter calls for a full second without a crash. He checks that before each call.
 - Every best run has parked in its own depot, and a save gives up a run that it has read only for a better one.
 - Driving the recorded steps of a drive again gives back every moment, and regains no star.
-- A quit chooses the waiting drive by the rules above, and Enter asks before it replaces a drive that you haven't returned to.
+- A quit chooses the waiting drive by the rules above, and starting a depot or taking over asks before it replaces a drive that you haven't returned to.
 - The map is told to paint the very shapes that are judged, for the moment that the gauges show, and to draw an `X` exactly when that rig has crashed.
 
 Everything else is only tested, by `stet test --scripts`. That includes:
