@@ -107,13 +107,13 @@ pub fn App.start(edit self, job: Job) {
 fn App.adopt(edit self, take attempt: Attempt) {
   @job = job_of(attempt)
   (@attempt, @has_rolled, @spotter, @verdict) = (attempt, false, none, none)
-  @show_attempt(:wheel)
+  @settle()
+  @screen = :wheel
 }
 
 // Once the attempt is on the screen, no drive is waiting any more.
-fn App.show_attempt(edit self, take screen: Screen) {
+fn App.settle(edit self) {
   if edit @found is some(drive) { drive.stage = :settled }
-  @screen = screen
 }
 
 // After the last job, this opens the list of depots.
@@ -127,7 +127,8 @@ pub fn App.select(edit self, job: Job) { @screen = :menu(Menu { selected: job })
 
 // The rig waits for a key when the player comes back to it.
 pub fn App.return_to_wheel(edit self) {
-  @show_attempt(:wheel)
+  @settle()
+  @screen = :wheel
   @stop()
 }
 
@@ -171,7 +172,10 @@ pub fn App.replay(self) -> Replay? {
 // The moment that's on the screen.
 pub fn App.moment(self) -> Size { @replay()?.moment else @shown().now() }
 
-pub fn App.open_replay(edit self) { @show_attempt(:replay(Replay { moment: @attempt.now() })) }
+pub fn App.open_replay(edit self) {
+  @settle()
+  @screen = :replay(Replay { moment: @attempt.now() })
+}
 
 // Has `change` work the replay, if one is open. It's also given the drive that the replay shows.
 pub fn App.edit_replay(edit self, change: fn(edit Replay, Attempt)) {
@@ -226,7 +230,8 @@ pub fn App.take_over(edit self) {
   if not @can_take_over() { return }
   if @has_to_ask() { return @ask() }
   moment = @moment()
-  if @screen is :best_run(run, _) { @adopt(run) }
+  @settle()
+  if replace(edit @screen, :wheel) is :best_run(run, _) { @adopt(run) }
   @attempt.take_over(moment)
   @verdict = none
   @return_to_wheel()

@@ -12,9 +12,11 @@ import ./screen
 
 const replay_step_time = 25ms
 
+spec fn is_within_history(app: App) -> Bool { app.moment() <= app.shown().now() }
+
 pub fn show(edit app: App, save_run: fn(edit BestRuns, Attempt) -> Verdict) {
   // No key or timer takes the replay past the end of the history.
-  claim if (old app).moment() <= (old app).shown().now() { app.moment() <= app.shown().now() }
+  claim if is_within_history(old app) { is_within_history(app) }
 
   // Watching changes nothing that happened.
   claim if (old app).replay() is not none {
@@ -23,14 +25,19 @@ pub fn show(edit app: App, save_run: fn(edit BestRuns, Attempt) -> Verdict) {
 
   keep_time(edit app)
   if keys.is_pressed('q') { ui.quit() }
-  if keys.command(app) is some(command) { carry_out(edit app, command) }
+  command = keys.command(app)
+  if command is some(asked) { carry_out(edit app, asked) }
   app.log_run(save_run)
 
+  // After a key, the view runs again before anything is painted, so drawing now would be wasted.
+  if command is not none { return }
   if app.screen is :menu(list) { menu.draw(app, list) } else { screen.draw(app, keys.hints(app)) }
 }
 
 // Plays the replay or rolls the rig, whichever is on the screen and under way.
 fn keep_time(edit app: App) {
+  claim if is_within_history(old app) { is_within_history(app) }
+
   if app.replay() is some(replay) {
     if replay.is_playing and ui.every("play", replay_step_time) {
       app.edit_replay((edit playing, drive) => playing.advance(drive.history))
@@ -43,6 +50,8 @@ fn keep_time(edit app: App) {
 }
 
 fn carry_out(edit app: App, command: Command) {
+  claim if is_within_history(old app) { is_within_history(app) }
+
   // These two can answer the question about a waiting drive. Every other command ends it.
   if command is not :start(_) | :take_over { app.end_question() }
 
