@@ -28,8 +28,15 @@ pub type Command =
   | take_over
   | close_replay
 
+pub spec fn works_in_replay(asked: Command) -> Bool {
+  asked is :toggle_zoom | :toggle_angles
+    or asked is :wind(_) | :next_tracks | :play_or_pause | :take_over | :close_replay
+}
+
 // Returns what was asked for, if a key that works on this screen was pressed.
 pub fn command(app: App) -> Command? {
+  claim if app.replay() is not none and result is some(asked) { works_in_replay(asked) }
+
   match app.screen {
     :menu(menu) => in_menu(menu.selected)
     :wheel => on_map() else at_wheel(app)

@@ -37,6 +37,9 @@ pub fn show(edit app: App, save_run: fn(edit BestRuns, Attempt) -> Verdict) {
 // Plays the replay or rolls the rig, whichever is on the screen and under way.
 fn keep_time(edit app: App) {
   claim if is_within_history(old app) { is_within_history(app) }
+  claim if (old app).replay() is not none {
+    app.replay() is not none and identical(app.attempt, old app.attempt)
+  }
 
   if app.replay() is some(replay) {
     if replay.is_playing and ui.every("play", replay_step_time) {
@@ -51,6 +54,9 @@ fn keep_time(edit app: App) {
 
 fn carry_out(edit app: App, command: Command) {
   claim if is_within_history(old app) { is_within_history(app) }
+  claim if keys.works_in_replay(command) {
+    identical(app.attempt.history, old app.attempt.history) or App.take_over called
+  }
 
   // These two can answer the question about a waiting drive. Every other command ends it.
   if command is not :start(_) | :take_over { app.end_question() }
